@@ -1,0 +1,23 @@
+# Notes
+
+## Open questions about the spec
+
+- **What is above a sketch that stops short of 90°?** The spec doesn't say. Walls and branches that
+  touch the top row are taken to go on up to the zenith, and the rest is open. That may miss a view,
+  but it doesn't promise one through a house.
+- **How far does a lamp glare?** Taken to be 10° around it, unless the sketch says otherwise.
+- **When is it night?** Taken to be while the Sun is more than 12° below the horizon, unless the
+  command line chooses another twilight.
+- **Which spot is best?** Taken to be the one with the most clear minutes.
+
+## Rules that must always hold
+
+1. I'm never told that a star is in view at a sampled minute when it's behind a wall or branches, in
+   a lamp's glare, or below the horizon.
+2. The left and right edges of my panorama join: every bearing is in exactly one column, with no gap
+   and no column counted twice.
+3. Open sky counts as open, even beneath an overhang: every clear minute of the night is listed.
+4. The stars are where the real sky has them, for my place and my night.
+5. The spot that I'm sent to shows the star, and no other spot shows it for longer.
+6. The picture agrees with the list, and no track hides another.
+7. A sketch or a star list that can't be understood is refused with its line, and never guessed at.
