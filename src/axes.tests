@@ -1,0 +1,51 @@
+fn columns_for(text: Str, width: Int) -> Columns { fit_columns(read_labels(text, 0, 1), width, 1) }
+
+fn refusal(text: Str, width: Int) -> Text {
+  _ = columns_for(text, width) catch e { return e.message }
+  "accepted"
+}
+
+test "a label names the middle of its column, wherever the panorama starts" {
+  expect columns_for("N E S W", 8) == Columns { left_edge: 337 * degree + 1800, count: 8 }
+  expect columns_for(" w n e s", 8) == Columns { left_edge: 202 * degree + 1800, count: 8 }
+  expect columns_for("90°   270°", 12) == Columns { left_edge: 75 * degree, count: 12 }
+  expect columns_for("NNE     SSW", 16) == Columns { left_edge: 11 * degree + 900, count: 16 }
+}
+
+test "the first bearing closes the circle where it's written again" {
+  expect columns_for("N E S W N", each(8, 9, 11)).count == 8
+  expect columns_for("0       360", each(8, 9)).count == 8
+}
+
+test "a bearing between two columns may be under either" {
+  expect columns_for(each("N E  S W", "N  E S  W"), 10).count == 10
+}
+
+test "bearings that leave a gap, double a column or run backward are refused" {
+  expect refusal("N E S W", 9).starts_with("'W' is 1 column too far left: the 9 columns")
+  expect refusal("N E S W", 7).starts_with("'W' is 1 column too far right: the 7 columns")
+  expect refusal("N W S E", 8).starts_with("'W' is 4 columns too far left")
+  expect refusal("E   S   W", 9).starts_with("'S' is 2 columns too far right")
+  expect refusal("N E S W N", 7) == "'N' doesn't start under the panorama"
+  expect refusal("N", 8) == "at least two bearings are needed"
+  expect refusal(each("N 361", "N up", "N -90", "N\tS"), 8).contains("isn't a bearing")
+}
+
+fn floors_for(degrees: List<Int?>) -> List<Altitude> {
+  fit_floors(List.filled_by(degrees.size, row => Height { line: 9 - row, degrees: degrees[row] }))
+}
+
+test "rows without a height are spaced like the others, up to the zenith" {
+  expect floors_for([0, none, 45]) == [0, 81_000, 162_000, 243_000]
+  expect floors_for([0, 40, none]) == [0, 40 * degree, 80 * degree]
+  expect floors_for([0, 45, 90]) == [0, 45 * degree, right_angle]
+}
+
+test "heights that don't make a scale are refused" {
+  expect floors_for([10, 20]) fails Mistake { line: some(9), .. }
+  expect floors_for([none, 20]) fails Mistake { line: some(9), .. }
+  expect floors_for([0, none]) fails Mistake { line: none, .. }
+  expect floors_for([0, 10, 30]) fails Mistake { line: some(8), .. }
+  expect floors_for([0, 10, 0]) fails Mistake { line: some(7), .. }
+  expect floors_for([0, 50, none]) fails Mistake { line: some(7), .. }
+}
