@@ -1,0 +1,74 @@
+import ./angles { Direction, degree }
+import ./mask { View }
+
+const porch = """
+  // Drawn from the step.
+  spot: Back porch
+
+  60 |%%     %|
+     |.      &|
+   0 |#/ *   #|
+     +--------+
+      N E S W
+  """
+
+fn look(text: Str, bearing: Int, altitude: Int) -> View {
+  parse(text, "").mask.view(Direction { bearing: bearing * degree, altitude: altitude * degree })
+}
+
+fn refusal(text: Str) -> Text {
+  _ = parse(text, "") catch e { return e.describe("f") }
+  "accepted"
+}
+
+test "each character blocks its own part of the sky" {
+  expect look(porch, 0, 29) == :behind(:wall)
+  expect look(porch, 0, 45) == :clear
+  expect look(porch, 0, 60) == :behind(:branches)
+  expect look(porch, 45, 10) == :behind(:wall)
+  expect look(porch, 135, 10) == :behind(:lamp)
+  expect look(porch, 337, 45) == :behind(:branches)
+  expect look(porch, 338, 45) == :clear
+}
+
+test "a spot has the name that it's given, or the default" {
+  expect parse(porch, "porch").name == "Back porch"
+  expect parse(porch.replace("spot: Back porch", ""), "porch").name == "porch"
+}
+
+test "a file from Windows reads the same" {
+  expect parse("\u{feff}" + porch.replace("\n", "\r\n"), "") == parse(porch, "")
+}
+
+test "walls and branches in the top row go on to the zenith, and lamps don't" {
+  low = "10 |# % *   |\n 0 |# # #  #|\n    N E S W"
+  expect look(low, 0, 90) == :behind(:wall)
+  expect look(low, 90, 50) == :behind(:branches)
+  expect look(low, 180, 50) == :clear
+  expect look(low, 315, 50) == :clear
+}
+
+test "a column that's drawn at both edges counts once" {
+  single = parse("45 |%       |\n 0 |#   #  #|\n    N E S W N", "")
+  expect parse("45 |%       %|\n 0 |#   #  ##|\n    N E S W N", "") == single
+  expect refusal("45 |%        |\n 0 |#   #  ##|\n    N E S W N")
+    == "f:1: columns 1 and 9 have the same bearing, but are drawn differently"
+}
+
+test "what can't be understood is refused with its line" {
+  expect refusal("") == "f: there's no row between | bars"
+  expect refusal("45 |  |\n 0 |  |") == "f: there's no line of bearings under the panorama"
+  expect refusal("45 ||\n 0 ||\n    N S").starts_with("f:3: 'S' doesn't start under")
+  expect refusal("Porch\n" + porch) == "f:1: expected a setting, or a row between | bars"
+  expect refusal("spot: a\n" + porch) == "f:3: 'spot' is set twice"
+  expect refusal("spot:") == "f:1: the spot's name is missing"
+  expect refusal("place: a").starts_with("f:1: 'place' isn't a setting")
+  expect refusal(porch + "\n 0 |########|") == "f:9: only comments can follow the line of bearings"
+  expect refusal(porch.replace("&|", "&")) == "f:5: a row has to end with a |"
+  expect refusal(porch.replace("&|", "&&|"))
+    == "f:5: this row's bars don't line up with those on line 4"
+  expect refusal(porch.replace(" 0 |", "0 |")).starts_with("f:6: this row's bars don't line up")
+  expect refusal(porch.replace("&", "x")).starts_with("f:5: 'x' has no meaning here")
+  expect refusal(porch.replace("&", "\t")).starts_with("f:5: a tab has no meaning here")
+  expect refusal(porch.replace("60", "91")).starts_with("f:4: '91' isn't a height")
+}
