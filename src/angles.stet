@@ -16,5 +16,7 @@ pub data Direction { bearing: Bearing, altitude: Altitude }
 // Returns the bearing that's reached by turning this far clockwise from north.
 pub fn bearing_of(arcseconds: Int) -> Bearing { arcseconds.floor_mod(full_circle) }
 
+pub fn radians(arcseconds: Int) -> F64 { (F64(arcseconds) / F64(degree)).to_radians() }
+
 expect bearing_of(-1) == full_circle - 1
 expect bearing_of(full_circle) == 0

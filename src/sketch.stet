@@ -1,5 +1,6 @@
 // Turns the text of a panorama into a mask. README.md describes the format.
 import ./axes { Height, Label }
+import ./glare
 import ./mask { Cell, Columns, Mask, Row }
 import ./mistake { Mistake }
 
@@ -10,7 +11,12 @@ pub data Sketch { name: Text, mask: Mask, glyphs: List<List<Char>>, labels: List
 data DrawnRow { height: Height, indent: Int, glyphs: List<Char> }
 
 // The parts of a file, before they're checked against each other. The rows go downward.
-data Draft { name: Text? = none, rows: List<DrawnRow> = [], bearings: (Int, List<Label>)? = none }
+data Draft {
+  name: Text? = none,
+  glare: glare.Radius? = none,
+  rows: List<DrawnRow> = [],
+  bearings: (Int, List<Label>)? = none,
+}
 
 table meaning(glyph: Char) -> Cell? {
   ' ' or '.'        => some(none)
@@ -44,9 +50,12 @@ pub fn parse(text: Str, default_name: Str) -> Sketch {
     cells: glyphs[row].map(glyph => cell_of(glyph)),
   })
 
+  var mask = Mask { columns, rows: mask_rows }
+  glare.spread(edit mask, draft.glare else glare.default_radius)
+
   Sketch {
     name: draft.name else default_name,
-    mask: Mask { columns, rows: mask_rows },
+    mask,
     glyphs,
     labels: labels.filter(label => label.column <= columns.count),
   }
@@ -77,7 +86,12 @@ fn Draft.set(edit self, key: Str, value: Str, line: Int) {
     "spot" if @name is not none => fail Mistake { line, message: "'{key}' is set twice" }
     "spot" if value.is_empty() => fail Mistake { line, message: "the spot's name is missing" }
     "spot" => @name = value
-    else => fail Mistake { line, message: "'{key}' isn't a setting: there's only 'spot'" }
+    "glare" if @glare is not none => fail Mistake { line, message: "'{key}' is set twice" }
+    "glare" => {
+      @glare = axes.parse_degrees(value, 180)
+        else fail Mistake { line, message: "the glare has to be whole degrees from 0 to 180" }
+    }
+    else => fail Mistake { line, message: "'{key}' isn't a setting: use 'spot' or 'glare'" }
   }
 }
 

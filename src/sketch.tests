@@ -36,6 +36,13 @@ test "a spot has the name that it's given, or the default" {
   expect parse(porch.replace("spot: Back porch", ""), "porch").name == "porch"
 }
 
+test "a sketch can say how far its lamps glare" {
+  expect look(porch, 135, 45) == :clear
+  expect look("glare: 30\n" + porch, 135, 45) == :behind(:glare)
+  expect refusal("glare: far") == "f:1: the glare has to be whole degrees from 0 to 180"
+  expect refusal("glare: 1\nglare: 2") == "f:2: 'glare' is set twice"
+}
+
 test "a file from Windows reads the same" {
   expect parse("\u{feff}" + porch.replace("\n", "\r\n"), "") == parse(porch, "")
 }

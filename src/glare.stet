@@ -1,0 +1,73 @@
+// The sky around a lamp, where it's too bright to see a star.
+import ./angles { radians, right_angle }
+import ./mask { Cell, Mask }
+
+// In degrees, measured across the sky and not across the page.
+pub type Radius = Int where 0 <= it <= 180
+
+pub const default_radius: Radius = 10
+
+// Marks each open cell whose middle is within `radius` of the middle of a lamp's cell.
+pub fn spread(edit mask: Mask, radius: Radius) {
+  dazzled = find_dazzled(mask, radius)
+  for row in 0..mask.rows.size {
+    for column in 0..mask.columns.count {
+      if dazzled[row][column] and mask.rows[row].cells[column] is none {
+        mask.rows[row].cells[column] = some(:glare)
+      }
+    }
+  }
+}
+
+fn find_dazzled(mask: Mask, radius: Radius) -> List<List<Bool>> {
+  count = mask.columns.count
+  var dazzled = List.filled(mask.rows.size, List.filled(count, false))
+  for lamp_row in 0..mask.rows.size {
+    lamps = lamp_columns(mask.rows[lamp_row].cells)
+    if lamps.is_empty() { continue }
+
+    for row in 0..mask.rows.size {
+      reach = reach_in_columns(mask, lamp_row, row, radius) else continue
+      for lamp in lamps {
+        for column in lamp - reach..=lamp + reach { dazzled[row][column.floor_mod(count)] = true }
+      }
+    }
+  }
+
+  dazzled
+}
+
+fn lamp_columns(cells: [Cell]) -> List<Int> {
+  var columns = List<Int>()
+  for column, cell in cells {
+    if cell is some(:lamp) { columns.push(column) }
+  }
+
+  columns
+}
+
+// Returns how many columns to each side of a lamp are dazzled in `row`, or none if that row is out
+// of reach. Columns narrow toward the zenith, so the same radius spans more of them there.
+fn reach_in_columns(mask: Mask, lamp_row: Int, row: Int, radius: Radius) -> Int? {
+  lamp_altitude = middle_of_row(mask, lamp_row)
+  altitude = middle_of_row(mask, row)
+
+  // The slack keeps a cell that's exactly `radius` away from falling outside by a rounding error.
+  least_cosine = F64(radius).to_radians().cos() - 1e-12
+
+  var reach: Int? = none
+  for step in 0..=mask.columns.count / 2 {
+    turn = (360.0 * F64(step) / F64(mask.columns.count)).to_radians()
+    cosine =
+      lamp_altitude.sin() * altitude.sin() + lamp_altitude.cos() * altitude.cos() * turn.cos()
+    if cosine < least_cosine { break }
+    reach = step
+  }
+
+  reach
+}
+
+fn middle_of_row(mask: Mask, row: Int) -> F64 {
+  ceiling = mask.rows.get(row + 1)?.floor else right_angle
+  radians(mask.rows[row].floor + ceiling) / 2.0
+}
