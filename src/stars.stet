@@ -1,0 +1,115 @@
+// Reads the list of targets, which is a CSV file with the columns name, ra and dec.
+import csv
+import ./mistake { Mistake }
+import ./sky { Equatorial }
+
+// `position` is for J2000.
+pub data Star { name: Text, position: Equatorial }
+
+pub fn parse(text: Str) -> List<Star> {
+  read_rows(text) catch csv.ParseError(e) {
+    fail Mistake { line: e.line, message: "{e.kind.message()}" }
+  }
+}
+
+fn read_rows(text: Str) -> List<Star> {
+  var reader = csv.named_reader(text, ',')
+  reader.rename_columns(name => name.trim().lower_ascii())
+  if not ["name", "ra", "dec"].all(column => reader.names.has(column)) {
+    fail Mistake { line: 1, message: "the first line has to name the columns name, ra and dec" }
+  }
+
+  var stars = List<Star>(), names = Set<Text>()
+  while reader.next() {
+    star = read_star(reader)
+    if names.has(star.name) {
+      fail Mistake { line: reader.line, message: "'{star.name}' is listed twice" }
+    }
+
+    names.add(star.name)
+    stars.push(star)
+  }
+
+  if stars.is_empty() {
+    fail Mistake { line: none, message: "there are no stars in it" }
+  }
+
+  stars
+}
+
+fn read_star(reader: csv.Reader) -> Star {
+  line = reader.line
+  (name, ra, dec) = (cell(reader, "name"), cell(reader, "ra"), cell(reader, "dec"))
+  if name.is_empty() { fail Mistake { line, message: "the star's name is missing" } }
+
+  right_ascension = parse_right_ascension(ra) else fail Mistake {
+    line,
+    message: "'{ra}' isn't a right ascension, such as 06:45:09, 6.7525h or 101.29d",
+  }
+
+  declination = parse_declination(dec) else fail Mistake {
+    line,
+    message: "'{dec}' isn't a declination from -90 to 90, such as -16:42:58 or -16.716",
+  }
+
+  Star { name, position: Equatorial { right_ascension, declination } }
+}
+
+fn cell(reader: csv.Reader, column: Str) -> Text {
+  (reader.get(column) else panic("the header has that column")).trim()
+}
+
+// Returns degrees. A bare number is refused, since catalogs use both hours and degrees for it.
+fn parse_right_ascension(text: Str) -> F64? {
+  angle = try parse_angle(text)
+  degrees = match angle.unit {
+    :hours | :unnamed_with_minutes => angle.value * 15.0
+    :degrees => angle.value
+    :unnamed => return none
+  }
+
+  if degrees < 360.0 { degrees } else { none }
+}
+
+fn parse_declination(text: Str) -> F64? {
+  // The sign is read apart from the degrees, or -00:30 would lose it.
+  southern = text.strip_prefix("-") else text.strip_prefix("−")
+  angle = try parse_angle(southern else text.trim_prefix("+"))
+  if angle.unit == :hours or angle.value > 90.0 { return none }
+  if southern is none { angle.value } else { -angle.value }
+}
+
+type Unit = hours | degrees | unnamed | unnamed_with_minutes
+data Angle { value: F64, unit: Unit }
+
+// What may follow the whole units, the minutes and the seconds.
+const marks: List<List<Text>> = [
+  ["h", "d", "°", ":"],
+  ["m", "'", "′", ":"],
+  ["s", "\"", "\u{2033}"],
+]
+
+const number_bytes = ascii_set("0123456789.")
+
+// Reads one to three numbers with no sign, as in 6.75h, 06:45:09 or 16d 42m 58s.
+fn parse_angle(text: Str) -> Angle? {
+  var rest = text, angle = Angle { value: 0.0, unit: :unnamed }
+  for part, allowed in marks {
+    digits = rest[..rest.bytes.skip(0, number_bytes)]
+    number = try digits.to_float()
+    if part > 0 and number >= 60.0 { return none }
+    angle.value += number / 60.0.powi(part)
+
+    rest = rest[digits.size..].trim_start()
+    mark = allowed.first_where(each => rest.starts_with(each)) else ""
+    rest = rest[mark.size..].trim_start()
+    if mark == "h" { angle.unit = :hours }
+    if mark == "d" or mark == "°" { angle.unit = :degrees }
+    if part > 0 and angle.unit == :unnamed { angle.unit = :unnamed_with_minutes }
+
+    if rest.is_empty() and mark != ":" { return angle }
+    if digits.has('.') { return none }  // Only the last number can have a fraction.
+  }
+
+  none
+}

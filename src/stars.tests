@@ -1,0 +1,56 @@
+fn refusal(text: Str) -> Text {
+  _ = parse(text) catch e { return e.describe("f") }
+  "accepted"
+}
+
+test "a right ascension can be written in hours or degrees" {
+  text = each(
+    "06:45:09",
+    "06 45 09.0",
+    "6h45m09s",
+    "6h 45.15m",
+    "6.7525h",
+    "101.2875d",
+    "101°17′15\u{2033}",
+  )
+  expect parse_right_ascension(text) is some(degrees) and degrees.is_near(101.2875, 1e-9)
+}
+
+test "a declination keeps its sign, even with no whole degrees" {
+  south = each("-00:30:00", "-0.5", "−0° 30′", "-0d30m", "-0 30")
+  expect parse_declination(south) == -0.5
+  expect parse_declination(each("+00:30", "0.5")) == 0.5
+  expect parse_declination("-90") == -90.0
+}
+
+test "an angle that's ambiguous or out of range is refused" {
+  expect parse_right_ascension(
+    each("6.75", "", "24:00", "360d", "-1:00", "6:60", "6:45:60", "6.5:30", "6:", "6h9s", "1:2:3:4")
+  ) is none
+}
+
+test "a declination past a pole, or that isn't one, is refused" {
+  expect parse_declination(each("90:00:01", "-91", "4h", "--4", "-+4", "nan", "1e1", "1.2.3", "."))
+    is none
+}
+
+test "columns are found by name, and others are ignored" {
+  expect parse("\u{feff}Dec, RA ,mag,Name\r\n-30, 12:00 ,1.2,\"Cross, Southern\"\r\n") == [
+    Star {
+      name: "Cross, Southern",
+      position: Equatorial { right_ascension: 180.0, declination: -30.0 },
+    },
+  ]
+}
+
+test "a mistake is refused with its line" {
+  header = "name,ra,dec\n"
+  expect refusal(each("", "Vega,18:37,38"))
+    == "f:1: the first line has to name the columns name, ra and dec"
+  expect refusal(header) == "f: there are no stars in it"
+  expect refusal(header + "a,1h,1\n\na,2h,2") == "f:4: 'a' is listed twice"
+  expect refusal(header + " ,1h,1") == "f:2: the star's name is missing"
+  expect refusal(header + "a,1,1").starts_with("f:2: '1' isn't a right ascension")
+  expect refusal(header + "a,1h,99").starts_with("f:2: '99' isn't a declination")
+  expect refusal(header + "a,1h").starts_with("f:2: ")
+}
