@@ -1,0 +1,55 @@
+// One night at one place, sampled on each minute.
+import time
+import zone { Zone }
+import ./angles { Direction, degree }
+import ./sky { Equatorial, Place }
+
+// `depth` is how many degrees the Sun has to be below the horizon.
+pub table Twilight | depth: Int {
+  civil            | 6
+  nautical         | 12
+  astronomical     | 18
+}
+
+const minutes_per_day = 24 * 60
+
+// The day from the Sun's noon to the next, so that no night is cut in two, whatever the clocks say.
+// `is_watched` says for each minute after `start` whether anyone is looking for stars.
+pub data Night { place: Place, start: Moment, is_watched: List<Bool> }
+
+// The night that begins on the evening of `date`.
+pub fn of(date: time.Date, place: Place, clocks: Zone, twilight: Twilight) -> Night {
+  start = solar_noon(date, place, clocks)
+  is_watched = List.filled_by(minutes_per_day, minute => {
+    moment = start + 1m * minute
+    sky.direction(sky.sun(moment), place, moment).altitude < -twilight.depth * degree
+  })
+
+  Night { place, start, is_watched }
+}
+
+// Returns the mean solar noon that's nearest to noon on the clocks. Near the date line, that can be
+// on another day than the longitude alone would suggest.
+fn solar_noon(date: time.Date, place: Place, clocks: Zone) -> Moment {
+  greenwich_noon = date.start_of_day() + 12h
+  clocks_ahead = clocks.offset_at(greenwich_noon).seconds / 60
+  sun_ahead = (place.longitude * 4.0).round().to_int() else panic("a longitude is in range")
+  days_apart = (sun_ahead - clocks_ahead + minutes_per_day / 2).floor_div(minutes_per_day)
+  greenwich_noon + 1m * (days_apart * minutes_per_day - sun_ahead)
+}
+
+pub fn Night.moment(self, minute: Int) -> Moment { @start + 1m * minute }
+
+// Where a star is at each minute of a night, or none for a minute that isn't watched.
+pub type Track = List<Direction?>
+
+// `star` is for J2000.
+pub fn Night.track(self, star: Equatorial) -> Track {
+  claim result.size == @is_watched.size
+  claim every minute in 0..result.size { (result[minute] is not none) == @is_watched[minute] }
+
+  tonight = sky.precess(star, @moment(minutes_per_day / 2))
+  List.filled_by(@is_watched.size, minute => {
+    if @is_watched[minute] { some(sky.direction(tonight, @place, @moment(minute))) } else { none }
+  })
+}
