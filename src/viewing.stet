@@ -1,0 +1,63 @@
+// Finds when a star is in clear view from a spot.
+import ./angles { Direction }
+import ./mask { Mask }
+
+// The first and last clear minutes of an unbroken run, counted from the start of the night.
+pub data Period { first: Size, last: Size } where first <= last
+
+pub fn Period.minutes(self) -> Int { @last - @first + 1 }
+
+spec fn is_listed(periods: [Period], minute: Int) -> Bool {
+  any period in periods { period.first <= minute <= period.last }
+}
+
+// Whether the minute is watched, and the mask's cell in the star's direction is the one described.
+spec fn is_in_cell(mask: Mask, seen: Direction?, row: Int, column: Int) -> Bool {
+  seen is some(direction)
+    and mask.row_covers(row, direction.altitude)
+    and mask.columns.covers(column, direction.bearing)
+}
+
+pub fn clear_periods(mask: Mask, track: [Direction?]) -> List<Period> {
+  // No period has a minute that's unwatched, or when the star is below the horizon.
+  claim every period in result {
+    period.last < track.size and every minute in period.first..=period.last {
+      track[minute] is some(direction) and direction.altitude >= 0
+    }
+  }
+
+  // A minute is listed exactly when the star's own cell is open, whatever is above or below it.
+  claim every minute in 0..track.size {
+    every row in 0..mask.rows.size {
+      every column in 0..mask.columns.count {
+        if is_in_cell(mask, track[minute], row, column) {
+          is_listed(result, minute) == (mask.rows[row].cells[column] is none)
+        }
+      }
+    }
+  }
+
+  // The periods are in order, and none is split in two.
+  claim every i in 1..result.size { result[i - 1].last + 1 < result[i].first }
+
+  runs(track.map(seen => seen is some(direction) and mask.view(direction) == :clear))
+}
+
+fn runs(is_clear: [Bool]) -> List<Period> {
+  claim every period in result { period.last < is_clear.size }
+  claim every minute in 0..is_clear.size { is_listed(result, minute) == is_clear[minute] }
+  claim every i in 1..result.size { result[i - 1].last + 1 < result[i].first }
+
+  var periods = List<Period>()
+  for minute in 0..is_clear.size {
+    if not is_clear[minute] { continue }
+
+    if periods.last() is some(latest) and latest.last + 1 == minute {
+      periods[periods.size - 1] = Period { first: latest.first, last: minute }
+    } else {
+      periods.push(Period { first: minute, last: minute })
+    }
+  }
+
+  periods
+}
