@@ -43,7 +43,8 @@ pub fn clear_periods(mask: Mask, track: [Direction?]) -> List<Period> {
   runs(track.map(seen => seen is some(direction) and mask.view(direction) == :clear))
 }
 
-fn runs(is_clear: [Bool]) -> List<Period> {
+// Gathers the true minutes into periods.
+pub fn runs(is_clear: [Bool]) -> List<Period> {
   claim every period in result { period.last < is_clear.size }
   claim every minute in 0..is_clear.size { is_listed(result, minute) == is_clear[minute] }
   claim every i in 1..result.size { result[i - 1].last + 1 < result[i].first }

@@ -1,0 +1,87 @@
+// Words the plan for a night.
+import time
+import unicode
+import zone { Zone }
+import ./angles { degree }
+import ./mask { Mask, Obstacle }
+import ./night { Night, Track }
+import ./sketch { Sketch }
+import ./stars { Star }
+import ./viewing { Period }
+
+pub data Outing {
+  date: time.Date,
+  night: Night,
+  clocks: Zone,
+  spots: List<Sketch>,
+  stars: List<Star>,
+}
+
+pub fn write(outing: Outing) -> Text {
+  watched = viewing.runs(outing.night.is_watched)
+  heading = "Night of {outing.date} at {describe_place(outing)}, "
+    + "with times in {outing.clocks.name() else "UTC"}\n"
+  if watched.is_empty() { return heading + "The sky is never dark enough.\n" }
+
+  hours = watched.map(period => outing.span(period)).join(" and ")
+  heading + "Dark sky: {hours}\n\nCLEAR VIEWING PERIODS\n" + period_table(outing)
+}
+
+fn describe_place(outing: Outing) -> Text {
+  place = outing.night.place
+  north_south = if place.latitude < 0.0 { "S" } else { "N" }
+  east_west = if place.longitude < 0.0 { "W" } else { "E" }
+  "{place.latitude.abs().to_fixed(2)}°{north_south} {place.longitude.abs().to_fixed(2)}°{east_west}"
+}
+
+fn period_table(outing: Outing) -> Text {
+  var rows: List<List<Text>> = [["Star", "Spot", "When", "Length", "Highest", "Ended by"]]
+  for star in outing.stars {
+    track = outing.night.track(star.position)
+    for spot in outing.spots {
+      periods = viewing.clear_periods(spot.mask, track)
+      if periods.is_empty() { rows.push([star.name, spot.name, "never"]) }
+
+      for period in periods {
+        rows.push([
+          star.name,
+          spot.name,
+          outing.span(period),
+          length(period.minutes()),
+          "{highest_degrees(track, period)}°",
+          ending(spot.mask, track, period),
+        ])
+      }
+    }
+  }
+
+  unicode.format_table(rows, [:left, :left, :left, :right, :right])
+}
+
+fn highest_degrees(track: Track, period: Period) -> Int {
+  altitudes = track[period.first..=period.last].filter_map(seen => seen?.altitude)
+  highest = altitudes.max() else panic("a period's minutes are watched")
+  (highest + degree / 2) / degree
+}
+
+// What takes the star out of view in the minute after a period.
+fn ending(mask: Mask, track: Track, period: Period) -> Text {
+  some(some(next)) = track.get(period.last + 1) else return "end of night"
+  match mask.view(next) {
+    :behind(obstacle) => obstacle.name
+    :below_horizon => "horizon"
+    :clear => panic("a period takes in every clear minute")
+  }
+}
+
+fn length(minutes: Int) -> Text { "{minutes / 60}h{(minutes % 60).zero_pad(2)}m" }
+
+fn Outing.span(self, period: Period) -> Text { "{@clock(period.first)}-{@clock(period.last)}" }
+
+// On a night when the clocks change, a time alone could mean either of two moments.
+fn Outing.clock(self, minute: Int) -> Text {
+  at_start = @clocks.offset_at(@night.start)
+  at_end = @clocks.offset_at(@night.moment(@night.is_watched.size))
+  pattern = if at_start.seconds == at_end.seconds { "%H:%M" } else { "%H:%M %Z" }
+  @clocks.format(pattern, @night.moment(minute))
+}
