@@ -47,6 +47,24 @@ test "each star's periods are listed for each spot" with scenarios {
   })
 }
 
+test "each star gets a spot, or the reason that there's none" with scenarios {
+  with_tool(() => {
+    expect run_command("{greenwich} --date 2027-01-08 yard field").stdout.contains("""
+      RECOMMENDED SPOTS
+      Star      Spot   In view  Longest period
+      Sirius    Field    9h01m  19:03-04:03
+      Pleiades  Field   11h21m  17:32-04:52
+      Canopus   none         -  below the horizon throughout
+      """)
+
+    write_file("well", "30 |        |\n 0 |########|\n    N E S W")
+    expect run_command("{greenwich} --date 2027-01-08 well").stdout.contains("""
+      Sirius    none        -  hidden at every spot
+      Pleiades  well    7h50m  17:32-01:21
+      """)
+  })
+}
+
 test "times say which clock they're on when the clocks change" with scenarios {
   with_tool(() => {
     expect run_command("{greenwich} --date 2027-10-30 field").stdout.lines()[1]

@@ -5,6 +5,7 @@ import zone { Zone }
 import ./angles { degree }
 import ./mask { Mask, Obstacle }
 import ./night { Night, Track }
+import ./recommend
 import ./sketch { Sketch }
 import ./stars { Star }
 import ./viewing { Period }
@@ -24,7 +25,13 @@ pub fn write(outing: Outing) -> Text {
   if watched.is_empty() { return heading + "The sky is never dark enough.\n" }
 
   hours = watched.map(period => outing.span(period)).join(" and ")
-  heading + "Dark sky: {hours}\n\nCLEAR VIEWING PERIODS\n" + period_table(outing)
+  sections = [
+    heading + "Dark sky: {hours}\n",
+    "CLEAR VIEWING PERIODS\n" + period_table(outing),
+    "RECOMMENDED SPOTS\n" + recommendation_table(outing),
+  ]
+
+  sections.join("\n")
 }
 
 fn describe_place(outing: Outing) -> Text {
@@ -56,6 +63,27 @@ fn period_table(outing: Outing) -> Text {
   }
 
   unicode.format_table(rows, [:left, :left, :left, :right, :right])
+}
+
+fn recommendation_table(outing: Outing) -> Text {
+  var rows: List<List<Text>> = [["Star", "Spot", "In view", "Longest period"]]
+  for star in outing.stars { rows.push(recommendation(outing, star)) }
+  unicode.format_table(rows, [:left, :left, :right])
+}
+
+fn recommendation(outing: Outing, star: Star) -> List<Text> {
+  track = outing.night.track(star.position)
+  periods = outing.spots.map(spot => viewing.clear_periods(spot.mask, track))
+  scores = periods.map(at_spot => recommend.score(at_spot))
+  best = recommend.best_spot(scores) else {
+    is_ever_up = track.any(seen => seen is some(direction) and direction.altitude >= 0)
+    reason = if is_ever_up { "hidden at every spot" } else { "below the horizon throughout" }
+    return [star.name, "none", "-", reason]
+  }
+
+  longest =
+    periods[best].max_by(period => period.minutes()) else panic("the best spot has a period")
+  [star.name, outing.spots[best].name, length(scores[best].total), outing.span(longest)]
 }
 
 fn highest_degrees(track: Track, period: Period) -> Int {
