@@ -1,12 +1,7 @@
 // Reads the scales along the bottom of a panorama and up its side.
-import ./angles { Altitude, Bearing, bearing_of, degree, full_circle, right_angle }
+import ./angles { Altitude, Bearing, bearing_of, compass_points, degree, full_circle, right_angle }
 import ./mask { ColumnCount, Columns }
 import ./mistake { Mistake }
-
-const compass_points: List<Text> = [
-  "N", "NNE", "NE", "ENE", "E", "ESE", "SE", "SSE", "S", "SSW", "SW", "WSW", "W", "WNW", "NW",
-  "NNW",
-]
 
 // A bearing that's written under a column. The first column is 0.
 pub data Label { column: Int, text: Text, bearing: Bearing }

@@ -65,6 +65,22 @@ test "each star gets a spot, or the reason that there's none" with scenarios {
   })
 }
 
+test "the tracks are drawn on each spot's panorama" with scenarios {
+  with_tool(() => {
+    expect run_command("{greenwich} --date 2027-01-08 yard").stdout.ends_with("""
+      Yard
+      60 |%%%ppp%%|
+      30 |  PP PP |
+       0 |   SsSPP|
+         +--------+
+          N E S W
+          S  Sirius    ESE at 19:03 to WSW at 04:03
+          P  Pleiades  ESE at 17:32 to NW at 04:52
+
+      """)
+  })
+}
+
 test "times say which clock they're on when the clocks change" with scenarios {
   with_tool(() => {
     expect run_command("{greenwich} --date 2027-10-30 field").stdout.lines()[1]

@@ -1,10 +1,12 @@
 // Words the plan for a night.
+import printf
 import time
 import unicode
 import zone { Zone }
-import ./angles { degree }
+import ./angles { Direction, degree, nearest_compass_point }
 import ./mask { Mask, Obstacle }
 import ./night { Night, Track }
+import ./picture { Album }
 import ./recommend
 import ./sketch { Sketch }
 import ./stars { Star }
@@ -29,9 +31,10 @@ pub fn write(outing: Outing) -> Text {
     heading + "Dark sky: {hours}\n",
     "CLEAR VIEWING PERIODS\n" + period_table(outing),
     "RECOMMENDED SPOTS\n" + recommendation_table(outing),
+    "TRACKS\nCapitals are in clear view, small letters are hidden, and : is a lamp's glare.\n",
   ]
 
-  sections.join("\n")
+  (sections + outing.spots.flat_map(spot => panoramas(outing, spot))).join("\n")
 }
 
 fn describe_place(outing: Outing) -> Text {
@@ -76,8 +79,7 @@ fn recommendation(outing: Outing, star: Star) -> List<Text> {
   periods = outing.spots.map(spot => viewing.clear_periods(spot.mask, track))
   scores = periods.map(at_spot => recommend.score(at_spot))
   best = recommend.best_spot(scores) else {
-    is_ever_up = track.any(seen => seen is some(direction) and direction.altitude >= 0)
-    reason = if is_ever_up { "hidden at every spot" } else { "below the horizon throughout" }
+    reason = if track.any(is_up) { "hidden at every spot" } else { "below the horizon throughout" }
     return [star.name, "none", "-", reason]
   }
 
@@ -85,6 +87,43 @@ fn recommendation(outing: Outing, star: Star) -> List<Text> {
     periods[best].max_by(period => period.minutes()) else panic("the best spot has a period")
   [star.name, outing.spots[best].name, length(scores[best].total), outing.span(longest)]
 }
+
+fn panoramas(outing: Outing, spot: Sketch) -> List<Text> {
+  var album = Album(), courses = List<Text>()
+  for index, star in outing.stars {
+    track = outing.night.track(star.position)
+    album.add(spot.mask, index, star.name, track)
+    courses.push(course(outing, track))
+  }
+
+  name = printf.replace_control_chars(spot.name)
+  count = album.pictures.size
+  var texts = List<Text>()
+  for index, drawn in album.pictures {
+    title = if count == 1 { "{name}" } else { "{name} ({index + 1} of {count})" }
+    legend: List<List<Text>> = drawn.legend.map(((letter, star)) => {
+      ["    {Char(letter)}", outing.stars[star].name, courses[star]]
+    })
+
+    texts.push("{title}\n" + drawn.draw(spot) + unicode.format_table(legend, []))
+  }
+
+  texts
+}
+
+// Says where a drawn track starts and ends, which shows the way that the star moves along it.
+fn course(outing: Outing, track: Track) -> Text {
+  viewing.runs(track.map(is_up))
+    .map(up => "{waypoint(outing, track, up.first)} to {waypoint(outing, track, up.last)}")
+    .join(", then ")
+}
+
+fn waypoint(outing: Outing, track: Track, minute: Int) -> Text {
+  direction = track[minute] else panic("a star is only up at a watched minute")
+  "{nearest_compass_point(direction.bearing)} at {outing.clock(minute)}"
+}
+
+fn is_up(seen: Direction?) -> Bool { seen is some(direction) and direction.altitude >= 0 }
 
 fn highest_degrees(track: Track, period: Period) -> Int {
   altitudes = track[period.first..=period.last].filter_map(seen => seen?.altitude)
