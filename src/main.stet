@@ -20,6 +20,8 @@ data Options {
   date: time.Date,                 // the evening on which the night begins, as in 2027-01-08
   zone: Text = "UTC",              // the time zone, as in Europe/London
   twilight: Twilight = :nautical,  // the twilight that has to be over
+  from: time.TimeOfDay?,           // when the club arrives, as in 20:00
+  until: time.TimeOfDay?,          // when the club leaves, as in 01:30
 }
 
 type Sketches = List<cli.File> where it.size > 0
@@ -30,7 +32,9 @@ Options is cli.Cli {
   longitude as "--lon DEGREES",
   date as "--date DATE",
   zone as "--zone NAME",
-  twilight as "--twilight"
+  twilight as "--twilight",
+  from as "--from TIME",
+  until as "--until TIME"
 }
 
 // Why the run can't go on, in words for the user.
@@ -66,9 +70,14 @@ fn read_outing(options: Options) -> Outing {
   }
 
   place = Place { latitude: options.latitude, longitude: options.longitude }
+  var tonight = night.of(options.date, place, clocks, options.twilight)
+  tonight.keep_hours(options.from, options.until, clocks) catch _ {
+    fail Refusal { message: "--from is after --until, in a night that runs from midday to midday" }
+  }
+
   Outing {
     date: options.date,
-    night: night.of(options.date, place, clocks, options.twilight),
+    night: tonight,
     clocks,
     spots: read_spots(options.sketches),
     stars: targets,

@@ -31,7 +31,7 @@ test "each star's periods are listed for each spot" with scenarios {
   with_tool(() => {
     expect run_command("{greenwich} --date 2027-01-08 yard field").stdout.starts_with("""
       Night of 2027-01-08 at 51.48°N 0.00°E, with times in Europe/London
-      Dark sky: 17:32-06:41
+      Watching in the dark: 17:32-06:41
 
       CLEAR VIEWING PERIODS
       Star      Spot   When         Length  Highest  Ended by
@@ -84,7 +84,33 @@ test "the tracks are drawn on each spot's panorama" with scenarios {
 test "times say which clock they're on when the clocks change" with scenarios {
   with_tool(() => {
     expect run_command("{greenwich} --date 2027-10-30 field").stdout.lines()[1]
-      == "Dark sky: 18:52 BST-05:36 GMT"
+      == "Watching in the dark: 18:52 BST-05:36 GMT"
+  })
+}
+
+test "the club's hours narrow the night, but never reach into daylight" with scenarios {
+  (options, hours) = each(
+    ("--date 2027-01-08 --from 22:00 --until 01:30", "22:00-01:30"),
+    ("--date 2027-01-08 --from 02:00", "02:00-06:41"),
+    ("--date 2027-01-08 --from 15:00 --until 11:00", "17:32-06:41"),
+    ("--date 2027-10-30 --from 01:15 --until 01:30", "01:15 BST-01:30 GMT"),
+    ("--date 2027-03-27 --from 23:00 --until 01:30", "23:00 GMT-00:59 GMT"),
+    ("--date 2027-03-27 --from 01:30 --until 03:00", "02:00 BST-03:00 BST"),
+  )
+
+  with_tool(() => {
+    expect run_command("{greenwich} {options} field").stdout.lines()[1]
+      == "Watching in the dark: {hours}"
+  })
+}
+
+test "the club's hours can change the recommended spot" with scenarios {
+  with_tool(() => {
+    write_file("alley", "60 |#### ###|\n 0 |#### ###|\n    N E S W")
+    tonight = "{greenwich} --date 2027-01-08 yard alley"
+    expect run_command(tonight).stdout.contains("Sirius    Yard    6h04m  19:03-22:04")
+    expect run_command("{tonight} --from 22:00 --until 00:00").stdout
+      .contains("Sirius    alley    1h56m  22:05-00:00")
   })
 }
 
@@ -93,7 +119,7 @@ test "a night that never gets dark says so" with scenarios {
     expect run_command("{greenwich} --date 2027-06-21 --twilight astronomical field")
       == CommandResult {
         stdout: "Night of 2027-06-21 at 51.48°N 0.00°E, with times in Europe/London\n"
-          + "The sky is never dark enough.\n",
+          + "The sky isn't dark enough at any of the hours asked for.\n",
       }
   })
 }
@@ -111,6 +137,7 @@ test "a bad option or file is refused, and no plan is printed" with scenarios {
     expect refusal("{tonight} --lon -181 yard").contains("--lon: has to be from -180 to 180")
     expect refusal("{tonight} --lon nan yard").contains("--lon")
     expect refusal("{tonight} --date 2027-02-29 yard").contains("--date")
+    expect refusal("{tonight} --from 01:00 --until 23:00 yard").contains("--from is after --until")
     expect refusal(tonight).contains("SKETCH")
   })
 }

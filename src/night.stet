@@ -38,6 +38,34 @@ fn solar_noon(date: time.Date, place: Place, clocks: Zone) -> Moment {
   greenwich_noon + 1m * (days_apart * minutes_per_day - sun_ahead)
 }
 
+pub data BackwardHours {}
+
+// Stops watching before `from` and after `until`, which are times on the clocks.
+pub fn Night.keep_hours(edit self, from: time.TimeOfDay?, until: time.TimeOfDay?, clocks: Zone) {
+  // Each time is measured from what the clocks show at the start, so 01:00 comes after 23:00.
+  opening = clocks.offset_at(@start).seconds
+  earliest = from.map(clock => seconds_until(clock, @start, opening)) else Int.min_value()
+  latest = until.map(clock => seconds_until(clock, @start, opening)) else Int.max_value()
+  if earliest > latest { fail BackwardHours {} }
+
+  // If the clocks go back and show a time twice, the hours run from its first showing to its last.
+  shown = List.filled_by(@is_watched.size, minute => {
+    minute * 60 + clocks.offset_at(@moment(minute)).seconds - opening
+  })
+
+  first = shown.find_where(seconds => seconds >= earliest) else shown.size
+  last = shown.find_last_where(seconds => seconds <= latest) else -1
+  for minute in 0..shown.size {
+    if not (first <= minute <= last) { @is_watched[minute] = false }
+  }
+}
+
+fn seconds_until(clock: time.TimeOfDay, start: Moment, offset_seconds: Int) -> Int {
+  (clock.ms_since_midnight() / 1000 - start.seconds() - offset_seconds).floor_mod(
+    minutes_per_day * 60
+  )
+}
+
 pub fn Night.moment(self, minute: Int) -> Moment { @start + 1m * minute }
 
 // Where a star is at each minute of a night, or none for a minute that isn't watched.

@@ -24,11 +24,13 @@ pub fn write(outing: Outing) -> Text {
   watched = viewing.runs(outing.night.is_watched)
   heading = "Night of {outing.date} at {describe_place(outing)}, "
     + "with times in {outing.clocks.name() else "UTC"}\n"
-  if watched.is_empty() { return heading + "The sky is never dark enough.\n" }
+  if watched.is_empty() {
+    return heading + "The sky isn't dark enough at any of the hours asked for.\n"
+  }
 
   hours = watched.map(period => outing.span(period)).join(" and ")
   sections = [
-    heading + "Dark sky: {hours}\n",
+    heading + "Watching in the dark: {hours}\n",
     "CLEAR VIEWING PERIODS\n" + period_table(outing),
     "RECOMMENDED SPOTS\n" + recommendation_table(outing),
     "TRACKS\nCapitals are in clear view, small letters are hidden, and : is a lamp's glare.\n",
