@@ -34,7 +34,8 @@ fn solar_noon(date: time.Date, place: Place, clocks: Zone) -> Moment {
   greenwich_noon = date.start_of_day() + 12h
   clocks_ahead = clocks.offset_at(greenwich_noon).seconds / 60
   sun_ahead = (place.longitude * 4.0).round().to_int() else panic("a longitude is in range")
-  days_apart = (sun_ahead - clocks_ahead + minutes_per_day / 2).floor_div(minutes_per_day)
+  apart = sun_ahead - clocks_ahead
+  days_apart = if apart.abs() > minutes_per_day / 2 { apart.sign() } else { 0 }
   greenwich_noon + 1m * (days_apart * minutes_per_day - sun_ahead)
 }
 

@@ -33,6 +33,8 @@ test "the night begins on its own date, on both sides of the date line" {
   (zone_name, longitude, start) = each(
     ("Australia/Sydney", 151.25, "2027-01-08T01:55:00Z"),
     ("UTC", 151.25, "2027-01-08T01:55:00Z"),
+    ("UTC", 180.0, "2027-01-08T00:00:00Z"),
+    ("UTC", -180.0, "2027-01-09T00:00:00Z"),
     ("Pacific/Honolulu", -157.5, "2027-01-08T22:30:00Z"),
     ("Pacific/Kiritimati", -157.5, "2027-01-07T22:30:00Z"),
   )
