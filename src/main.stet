@@ -17,12 +17,15 @@ data Options {
   stars: cli.File,                 // a CSV file with the columns name, ra and dec (J2000)
   latitude: Latitude,              // north is positive
   longitude: Longitude,            // east is positive
-  date: time.Date,                 // the evening on which the night begins, as in 2027-01-08
+  date: Evening,                   // the evening on which the night begins, as in 2027-01-08
   zone: Text = "UTC",              // the time zone, as in Europe/London
   twilight: Twilight = :nautical,  // the twilight that has to be over
   from: time.TimeOfDay?,           // when the club arrives, as in 20:00
   until: time.TimeOfDay?,          // when the club leaves, as in 01:30
 }
+
+// A night spills into the days around it, and times can only be shown for the years 0 to 9999.
+type Evening = time.Date where 1 <= it.year <= 9998, "has to be in the years 1 to 9998"
 
 type Sketches = List<cli.File> where it.size > 0
 

@@ -138,6 +138,7 @@ test "a bad option or file is refused, and no plan is printed" with scenarios {
     expect refusal("{tonight} --lon nan yard").contains("--lon")
     expect refusal("{tonight} --date 2027-02-29 yard").contains("--date")
     expect refusal("{tonight} --from 01:00 --until 23:00 yard").contains("--from is after --until")
+    expect refusal("{tonight} --date 9999-12-31 yard").contains("--date: has to be in the years")
     expect refusal(tonight).contains("SKETCH")
   })
 }
