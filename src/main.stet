@@ -93,7 +93,7 @@ fn main() -> u8 {
     return io.report(2, "horizon: {system.unquoted_line(refusal.message)}")
   }
 
-  io.write_stdout(report.write(outing)) catch e {
+  io.with_stdout(add => add(report.write(outing))) catch e {
     return io.report(3, "horizon: the output is incomplete: {e}")
   }
 

@@ -1,5 +1,5 @@
 // These tests run the real main on a simulated machine.
-import server/scenarios { CommandResult, run_command, write_file }
+import server/scenarios { CommandResult, run_command, start_command, write_file }
 
 const open_field = "spot: Field\n45 |        |\n 0 |        |\n    N E S W\n"
 
@@ -140,6 +140,23 @@ test "a bad option or file is refused, and no plan is printed" with scenarios {
     expect refusal("{tonight} --from 01:00 --until 23:00 yard").contains("--from is after --until")
     expect refusal("{tonight} --date 9999-12-31 yard").contains("--date: has to be in the years")
     expect refusal(tonight).contains("SKETCH")
+  })
+}
+
+test "a reader that goes away ends the tool quietly" with scenarios {
+  with_tool(() => {
+    process = start_command("{greenwich} --date 2027-01-08 field")
+    process.close_output()
+    expect process.wait_for_exit(1m) == 141
+  })
+}
+
+test "names can't send control codes to the terminal" with scenarios {
+  with_tool(() => {
+    write_file("field", open_field.replace("Field", "Fi\u{1b}[2Jeld"))
+    write_file("stars", winter_stars.replace("Sirius", "Si\u{1b}[2Jrius"))
+    result = run_command("{greenwich} --date 2027-01-08 field")
+    expect result.exit_code == 0 and not result.stdout.contains("\u{1b}")
   })
 }
 
