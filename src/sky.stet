@@ -17,8 +17,8 @@ fn days_since_2000(moment: Moment) -> F64 { F64(moment.seconds() - j2000_unix_se
 
 fn centuries_since_2000(moment: Moment) -> F64 { days_since_2000(moment) / 36_525.0 }
 
-fn sin(degrees: F64) -> F64 { degrees.floor_mod(360.0).to_radians().sin() }
-fn cos(degrees: F64) -> F64 { degrees.floor_mod(360.0).to_radians().cos() }
+fn sin(degrees: F64) -> F64 { degrees.to_radians().sin() }
+fn cos(degrees: F64) -> F64 { degrees.to_radians().cos() }
 fn atan2(y: F64, x: F64) -> F64 { y.atan2(x).to_degrees() }
 
 // The right ascension that's on the meridian at Greenwich (formula 12.4).
@@ -61,10 +61,12 @@ pub fn sun(moment: Moment) -> Equatorial {
 // Where to look for a point whose coordinates are for that date (formulas 13.5 and 13.6).
 pub fn direction(point: Equatorial, place: Place, moment: Moment) -> Direction {
   hour_angle = sidereal_degrees(moment) + place.longitude - point.right_ascension
-  toward_meridian = cos(point.declination) * cos(hour_angle)
-  east = -cos(point.declination) * sin(hour_angle)
-  north = cos(place.latitude) * sin(point.declination) - sin(place.latitude) * toward_meridian
-  up = sin(place.latitude) * sin(point.declination) + cos(place.latitude) * toward_meridian
+  (sin_latitude, cos_latitude) = (sin(place.latitude), cos(place.latitude))
+  (toward_pole, from_axis) = (sin(point.declination), cos(point.declination))
+  toward_meridian = from_axis * cos(hour_angle)
+  east = -from_axis * sin(hour_angle)
+  north = cos_latitude * toward_pole - sin_latitude * toward_meridian
+  up = sin_latitude * toward_pole + cos_latitude * toward_meridian
   Direction {
     bearing: bearing_of(floor_arcseconds(atan2(east, north))),
     altitude: floor_arcseconds(atan2(up, east.hypot(north))),
