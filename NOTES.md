@@ -21,3 +21,19 @@
 5. The spot that I'm sent to shows the star, and no other spot shows it for longer.
 6. The picture agrees with the list, and no track hides another.
 7. A sketch or a star list that can't be understood is refused with its line, and never guessed at.
+
+## Other rules
+
+- A night runs from the Sun's mean noon to the next, so even a polar night lasts only 24 hours.
+  `--from` and `--until` are times within that span, and both minutes are included.
+- On a night when the clocks change, each time has its zone's abbreviation. If a time is shown twice,
+  `--from` means the first and `--until` the second.
+- If spots tie for clear minutes, the one with the longest unbroken period wins, and then the one
+  that was given first.
+- A cell is in glare if its middle is within the radius of the middle of a lamp's cell, measured
+  across the sky. Nothing shields a cell from glare.
+- A track is drawn for the watched minutes when the star is above the horizon. Tracks that would
+  share a cell go on separate copies of the panorama, which is always drawn up to the zenith.
+- A right ascension that's a bare number is refused, since it could be hours or degrees.
+- Two stars, or two spots, can't have the same name.
+- A date has to be in the years 1 to 9998, and a column can't be narrower than an arcsecond.
