@@ -26,6 +26,9 @@ table meaning(glyph: Char) -> Cell? {
   else              => none
 }
 
+// Nothing that's drawn in ink is ever taken for open sky, apart from a dot.
+claim every glyph: Char { (meaning(glyph) is some(none)) == (glyph is ' ' | '.') }
+
 fn cell_of(glyph: Char) -> Cell {
   meaning(glyph) else panic("read_row refuses other characters")
 }

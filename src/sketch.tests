@@ -31,15 +31,50 @@ test "each character blocks its own part of the sky" {
   expect look(porch, 338, 45) == :clear
 }
 
+test "each character means what README.md says, and any other is refused" {
+  for code in 0..256 {
+    glyph = Char(u8(code))
+    if glyph == '\n' { continue }
+
+    text = "45 |    |\n 0 | {glyph}  |\n    N S"
+    if " .".chars.has(glyph) {
+      expect look(text, 90, 10) == :clear
+    } else if `#/\|_^=`.chars.has(glyph) {
+      expect look(text, 90, 10) == :behind(:wall)
+    } else if "%&@".chars.has(glyph) {
+      expect look(text, 90, 10) == :behind(:branches)
+    } else if glyph == '*' {
+      expect look(text, 90, 10) == :behind(:lamp)
+    } else {
+      expect refusal(text).starts_with("f:2: ") and refusal(text).contains("has no meaning here")
+    }
+  }
+}
+
 test "a spot has the name that it's given, or the default" {
   expect parse(porch, "porch").name == "Back porch"
   expect parse(porch.replace("spot: Back porch", ""), "porch").name == "porch"
 }
 
+// Rows of 1°, with a lamp on the horizon in the east.
+const street = " 1 |    |\n 0 | *  |\n    N S"
+
+test "a lamp glares for 10°, unless the sketch says otherwise" {
+  (setting, radius) = each(("", 10), ("glare: 3", 3), ("glare: 11°", 11))
+  expect look("{setting}\n{street}", 90, radius) == :behind(:glare)
+  expect look("{setting}\n{street}", 90, radius + 1) == :clear
+}
+
+test "a lamp with no glare still blocks its own cell" {
+  expect look("glare: 0\n{street}", 90, 0) == :behind(:lamp)
+  expect look("glare: 0\n{street}", 90, 1) == :clear
+}
+
 test "a sketch can say how far its lamps glare" {
   expect look(porch, 135, 45) == :clear
   expect look("glare: 30\n" + porch, 135, 45) == :behind(:glare)
-  expect refusal("glare: far") == "f:1: the glare has to be whole degrees from 0 to 180"
+  expect refusal(each("glare: far", "glare: 181", "glare: -1", "glare:"))
+    == "f:1: the glare has to be whole degrees from 0 to 180"
   expect refusal("glare: 1\nglare: 2") == "f:2: 'glare' is set twice"
 }
 
