@@ -36,4 +36,4 @@
   share a cell go on separate copies of the panorama, which is always drawn up to the zenith.
 - A right ascension that's a bare number is refused, since it could be hours or degrees.
 - Two stars, or two spots, can't have the same name.
-- A date has to be in the years 1 to 9998, and a column can't be narrower than an arcsecond.
+- A date has to be in the years 1 to 9998, and a cell has to be at least an arcsecond wide and high.

@@ -91,10 +91,45 @@ fn describe_shift(shift: Int, count: ColumnCount) -> Text {
 // What's written beside a row, which is the height of its lower edge.
 pub data Height { line: Int, degrees: Int? }
 
+// Whether the rows start on the horizon and climb by `rise` degrees in every `run` rows, as each
+// height that's written beside one says. No row is thinner than an arcsecond, or above the zenith.
+pub spec fn is_scale(heights: [Height], rise: Int, run: Int) -> Bool {
+  heights.size > 0
+    and heights[0].degrees == 0
+    and 0 < run <= rise * degree
+    and (heights.size - 1) * rise <= 90 * run
+    and every row, height in heights {
+      if height.degrees is some(degrees) { degrees * run == row * rise }
+    }
+}
+
+// Whether these are the floors of rows that climb by `rise` degrees in every `run`, with enough of
+// them to reach the zenith. The last may be cut short there.
+pub spec fn fills_sky(floors: [Altitude], rise: Int, run: Int) -> Bool {
+  run > 0
+    and floors.size * rise >= 90 * run
+    and every row, floor in floors { floor == row * rise * degree / run }
+}
+
 // Returns the floor of each row, given the heights from the bottom row up. The floors go on to the
 // zenith at the same spacing, even if the rows don't.
 pub fn fit_floors(heights: [Height]) -> List<Altitude> {
   require not heights.is_empty()
+
+  claim succeeds == any run, height in heights {
+    height.degrees is some(rise) and is_scale(heights, rise, run)
+  }
+
+  // The floors agree with every height that's written, and no two rows share one.
+  claim if succeeds {
+    result.size >= heights.size and every run in 1..heights.size {
+      if heights[run].degrees is some(rise) { fills_sky(result, rise, run) }
+    }
+  }
+
+  claim if succeeds {
+    every row in 1..result.size { result[row - 1] < result[row] }
+  }
 
   if heights[0].degrees != 0 {
     fail Mistake {
@@ -106,6 +141,14 @@ pub fn fit_floors(heights: [Height]) -> List<Altitude> {
   run = heights.find_last_where(height => height.degrees is some(degrees) and degrees > 0)
     else fail Mistake { line: none, message: "a row above the bottom one needs a height above 0" }
   rise = heights[run].degrees else panic("that row was found by its height")
+  prove every other in 0..heights.size {
+    if heights[other].degrees is some(degrees) and is_scale(heights, degrees, other) {
+      is_scale(heights, rise, run)
+    }
+  } by {
+    if heights[other].degrees is some(degrees) { same_scale(heights, degrees, other, rise, run) }
+  }
+
   for row, height in heights {
     if height.degrees is some(degrees) and degrees * run != rise * row {
       fail Mistake {
@@ -119,6 +162,39 @@ pub fn fit_floors(heights: [Height]) -> List<Altitude> {
     }
   }
 
+  if run > rise * degree {
+    fail Mistake { line: heights[run].line, message: "a row can't be thinner than an arcsecond" }
+  }
+
   row_count = max(heights.size, (90 * run).ceil_div(rise))
-  List.filled_by(row_count, row => Altitude(row * rise * degree / run))
+  floors = List.filled_by(row_count, row => Altitude(row * rise * degree / run))
+  prove is_scale(heights, rise, run)
+  prove fills_sky(floors, rise, run)
+  prove every other in 1..heights.size {
+    if heights[other].degrees is some(degrees) { fills_sky(floors, degrees, other) }
+  } by {
+    if heights[other].degrees is some(degrees) { same_floors(floors, rise, run, degrees, other) }
+  }
+
+  floors
+}
+
+proof fn same_scale(heights: [Height], rise: Int, run: Int, other_rise: Int, other_run: Int) {
+  require 0 < other_run < heights.size and heights[other_run].degrees == other_rise
+  claim if is_scale(heights, rise, run) { is_scale(heights, other_rise, other_run) }
+}
+
+proof fn same_floors(floors: [Altitude], rise: Int, run: Int, other_rise: Int, other_run: Int) {
+  require other_run > 0 and other_rise * run == other_run * rise
+  require fills_sky(floors, rise, run)
+  claim fills_sky(floors, other_rise, other_run)
+
+  prove every row in 0..floors.size { floors[row] == row * other_rise * degree / other_run } by {
+    same_quotient(row * rise * degree, run, row * other_rise * degree, other_run)
+  }
+}
+
+proof fn same_quotient(a: Int, b: Int, c: Int, d: Int) {
+  require b > 0 and d > 0 and a * d == c * b
+  claim a / b == c / d
 }

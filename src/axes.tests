@@ -41,6 +41,21 @@ test "rows without a height are spaced like the others, up to the zenith" {
   expect floors_for([0, 45, 90]) == [0, 45 * degree, right_angle]
 }
 
+test "the last band is cut short at the zenith, and not dropped" {
+  expect floors_for([0, 40]) == [0, 40 * degree, 80 * degree]
+  expect floors_for([0, 89]) == [0, 89 * degree]
+  expect floors_for([0, 7]).last() == 84 * degree
+  expect floors_for([0, 30]) == [0, 30 * degree, 60 * degree]
+}
+
+test "a row can be as thin as an arcsecond, but no thinner" {
+  expect floors_for([some(0)] + List.filled(3599, none) + [some(1)])[..3] == [0, 1, 2]
+  expect floors_for([some(0)] + List.filled(3600, none) + [some(1)]) fails Mistake {
+    message: "a row can't be thinner than an arcsecond",
+    ..,
+  }
+}
+
 test "heights that don't make a scale are refused" {
   expect floors_for([10, 20]) fails Mistake { line: some(9), .. }
   expect floors_for([none, 20]) fails Mistake { line: some(9), .. }
