@@ -39,10 +39,38 @@ pub fn read_labels(text: Str, indent: Int, line: Int) -> List<Label> {
   labels
 }
 
+// Whether the columns point where the labels say, under a picture that's `width` characters wide.
+pub spec fn follows_labels(columns: Columns, labels: [Label], width: Int) -> Bool {
+  labels.size >= 2
+    and columns.count <= width
+    and closes_circle(columns.count, labels, width)
+    and columns.middle(labels[0].column) == labels[0].bearing
+    and every label in labels { names_its_column(label, columns) }
+}
+
+// Whether the label's bearing is in the column above it, or within an arcsecond of that.
+spec fn names_its_column(label: Label, columns: Columns) -> Bool {
+  column = label.column % columns.count
+  columns.covers(column, (label.bearing - 1).floor_mod(full_circle))
+    or columns.covers(column, label.bearing)
+    or columns.covers(column, (label.bearing + 1).floor_mod(full_circle))
+}
+
+// Whether one turn takes `count` columns: until the first bearing comes again, or else all of them.
+spec fn closes_circle(count: Int, labels: [Label], width: Int) -> Bool {
+  if every i in 1..labels.size { labels[i].bearing != labels[0].bearing } { return count == width }
+
+  any again in 1..labels.size {
+    labels[again].bearing == labels[0].bearing
+      and labels[again].column == labels[0].column + count
+      and every i in 1..again { labels[i].bearing != labels[0].bearing }
+  }
+}
+
 // Finds where the columns point. If the first bearing is written a second time, the circle closes
 // there, and the result has fewer columns than the `width` that was drawn.
 pub fn fit_columns(labels: [Label], width: Int, line: Int) -> Columns {
-  claim if succeeds { result.count <= width }
+  claim if succeeds { follows_labels(result, labels, width) }
 
   [first, _, ..] = labels else fail Mistake { line, message: "at least two bearings are needed" }
 
@@ -74,6 +102,8 @@ pub fn fit_columns(labels: [Label], width: Int, line: Int) -> Columns {
 
 // A bearing that falls on the line between two columns may be written under either.
 fn is_under_its_bearing(label: Label, columns: Columns) -> Bool {
+  claim result == names_its_column(label, columns)
+
   [-1, 0, 1].any(
     nudge => columns.at(bearing_of(label.bearing + nudge)) == label.column % columns.count
   )

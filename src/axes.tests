@@ -21,6 +21,18 @@ test "a bearing between two columns may be under either" {
   expect columns_for(each("N E  S W", "N  E S  W"), 10).count == 10
 }
 
+test "a column can be as narrow as an arcsecond, but no narrower" {
+  expect columns_for("N{" ".repeat(full_circle - 1)}N", full_circle).count == full_circle
+  expect refusal("N{" ".repeat(full_circle)}N", full_circle + 1)
+    .starts_with("a panorama has from 1")
+}
+
+test "each compass point has its own bearing" {
+  points = "N NNE NE ENE E ESE SE SSE S SSW SW WSW W WNW NW NNW"
+  expect read_labels(points, 0, 1).map(label => Int(label.bearing))
+    == List.filled_by(16, point => point * 45 * degree / 2)
+}
+
 test "bearings that leave a gap, double a column or run backward are refused" {
   expect refusal("N E S W", 9).starts_with("'W' is 1 column too far left: the 9 columns")
   expect refusal("N E S W", 7).starts_with("'W' is 1 column too far right: the 7 columns")

@@ -34,6 +34,11 @@ pub spec fn Columns.covers(self, column: Int, bearing: Int) -> Bool {
   column * full_circle <= turn * @count < (column + 1) * full_circle
 }
 
+// The bearing of a column's middle, rounded down.
+pub spec fn Columns.middle(self, column: Int) -> Int {
+  (@left_edge + (2 * column + 1) * full_circle / (2 * @count)).floor_mod(full_circle)
+}
+
 pub fn Columns.at(self, bearing: Bearing) -> Size {
   // Every bearing is in exactly one column.
   claim result < @count
