@@ -123,7 +123,7 @@ pub data Height { line: Int, degrees: Int? }
 
 // Whether the rows start on the horizon and climb by `rise` degrees in every `run` rows, as each
 // height that's written beside one says. No row is thinner than an arcsecond, or above the zenith.
-pub spec fn is_scale(heights: [Height], rise: Int, run: Int) -> Bool {
+spec fn is_scale(heights: [Height], rise: Int, run: Int) -> Bool {
   heights.size > 0
     and heights[0].degrees == 0
     and 0 < run <= rise * degree
@@ -135,10 +135,19 @@ pub spec fn is_scale(heights: [Height], rise: Int, run: Int) -> Bool {
 
 // Whether these are the floors of rows that climb by `rise` degrees in every `run`, with enough of
 // them to reach the zenith. The last may be cut short there.
-pub spec fn fills_sky(floors: [Altitude], rise: Int, run: Int) -> Bool {
+spec fn fills_sky(floors: [Altitude], rise: Int, run: Int) -> Bool {
   run > 0
     and floors.size * rise >= 90 * run
     and every row, floor in floors { floor == row * rise * degree / run }
+}
+
+// Whether each row has a floor of its own, and they agree with every height that's written.
+pub spec fn follows_heights(floors: [Altitude], heights: [Height]) -> Bool {
+  floors.size >= heights.size
+    and every row in 1..floors.size { floors[row - 1] < floors[row] }
+    and every run in 1..heights.size {
+      if heights[run].degrees is some(rise) { fills_sky(floors, rise, run) }
+    }
 }
 
 // Returns the floor of each row, given the heights from the bottom row up. The floors go on to the
@@ -150,16 +159,7 @@ pub fn fit_floors(heights: [Height]) -> List<Altitude> {
     height.degrees is some(rise) and is_scale(heights, rise, run)
   }
 
-  // The floors agree with every height that's written, and no two rows share one.
-  claim if succeeds {
-    result.size >= heights.size and every run in 1..heights.size {
-      if heights[run].degrees is some(rise) { fills_sky(result, rise, run) }
-    }
-  }
-
-  claim if succeeds {
-    every row in 1..result.size { result[row - 1] < result[row] }
-  }
+  claim if succeeds { follows_heights(result, heights) }
 
   if heights[0].degrees != 0 {
     fail Mistake {

@@ -1,14 +1,36 @@
 // The sky around a lamp, where it's too bright to see a star.
 import ./angles { radians, right_angle }
-import ./mask { Cell, Mask }
+import ./mask { Cell, Mask, Row }
 
 // In degrees, measured across the sky and not across the page.
 pub type Radius = Int where 0 <= it <= 180
 
 pub const default_radius: Radius = 10
 
+// Whether a cell is still what was drawn, apart from glare in open sky.
+pub spec fn is_kept(cell: Cell, drawn: Cell) -> Bool {
+  cell == drawn or (drawn is none and cell is some(:glare))
+}
+
+spec fn is_row_kept(row: Row, drawn: Row) -> Bool {
+  row.floor == drawn.floor
+    and row.cells.size == drawn.cells.size
+    and every column, cell in row.cells { is_kept(cell, drawn.cells[column]) }
+}
+
+pub spec fn has_lamp(mask: Mask) -> Bool {
+  any row in mask.rows {
+    any cell in row.cells { cell is some(:lamp) }
+  }
+}
+
 // Marks each open cell whose middle is within `radius` of the middle of a lamp's cell.
 pub fn spread(edit mask: Mask, radius: Radius) {
+  // Glare never moves a cell or opens one, and there's none without a lamp.
+  claim mask.columns == old mask.columns and mask.rows.size == old mask.rows.size
+  claim every row in 0..mask.rows.size { is_row_kept(mask.rows[row], (old mask).rows[row]) }
+  claim has_lamp(old mask) or mask == old mask
+
   dazzled = find_dazzled(mask, radius)
   for row in 0..mask.rows.size {
     for column in 0..mask.columns.count {
@@ -20,9 +42,15 @@ pub fn spread(edit mask: Mask, radius: Radius) {
 }
 
 fn find_dazzled(mask: Mask, radius: Radius) -> List<List<Bool>> {
+  claim has_lamp(mask) or every row in result {
+    every is_dazzled in row { not is_dazzled }
+  }
+
   count = mask.columns.count
   var dazzled = List.filled(mask.rows.size, List.filled(count, false))
   for lamp_row in 0..mask.rows.size {
+    invariant has_lamp(mask) or dazzled == List.filled(mask.rows.size, List.filled(count, false))
+
     lamps = lamp_columns(mask.rows[lamp_row].cells)
     if lamps.is_empty() { continue }
 
@@ -38,6 +66,8 @@ fn find_dazzled(mask: Mask, radius: Radius) -> List<List<Bool>> {
 }
 
 fn lamp_columns(cells: [Cell]) -> List<Int> {
+  claim result.is_empty() or any cell in cells { cell is some(:lamp) }
+
   var columns = List<Int>()
   for column, cell in cells {
     if cell is some(:lamp) { columns.push(column) }

@@ -1,5 +1,5 @@
 import ./angles { degree }
-import ./mask { Columns, Row }
+import ./mask { Columns }
 
 type RowIndex = Int where 0 <= it < 9
 type ColumnIndex = Int where 0 <= it < 36

@@ -1,4 +1,5 @@
 // Turns the text of a panorama into a mask. README.md describes the format.
+import ./angles { Altitude }
 import ./axes { Height, Label }
 import ./glare
 import ./mask { Cell, Columns, Mask, Row }
@@ -36,32 +37,123 @@ fn cell_of(glyph: Char) -> Cell {
 pub fn parse(text: Str, default_name: Str) -> Sketch {
   var draft = Draft {}
   for index, line in text.trim_prefix("\u{feff}").lines() { draft.add(line.trim_end(), index + 1) }
+  draft.finish(default_name)
+}
 
-  rows = draft.rows.reversed()
+// Whether the mask has each character of the rows, which go upward, in its own row and column. One
+// in an overlap is in the column that it repeats.
+spec fn has_every_glyph(mask: Mask, rows: [DrawnRow]) -> Bool {
+  rows.size <= mask.rows.size and every row, drawn in rows {
+    every column, glyph in drawn.glyphs {
+      meaning(glyph) is some(cell)
+        and glare.is_kept(mask.rows[row].cells[column % mask.columns.count], cell)
+    }
+  }
+}
+
+// Whether the rows from `first` up have the walls and branches of `top`, and nothing else.
+spec fn continues_upward(mask: Mask, first: Size, top: DrawnRow) -> Bool {
+  mask.columns.count <= top.glyphs.size and every row in first..mask.rows.size {
+    every column, cell in mask.rows[row].cells {
+      meaning(top.glyphs[column]) is some(below)
+        and glare.is_kept(cell, if below is some(:wall | :branches) { below } else { none })
+    }
+  }
+}
+
+fn Draft.finish(self, default_name: Str) -> Sketch {
+  // The mask's columns and rows are where the scales say.
+  claim if succeeds {
+    @bearings is some((_, labels))
+      and @rows.last() is some(bottom)
+      and axes.follows_labels(result.mask.columns, labels, bottom.glyphs.size)
+  }
+
+  claim if succeeds {
+    axes.follows_heights(
+      result.mask.rows.map(row => row.floor),
+      @rows.reversed().map(row => row.height),
+    )
+  }
+
+  // Each of its cells is what was drawn there.
+  claim if succeeds { has_every_glyph(result.mask, @rows.reversed()) }
+  claim if succeeds {
+    @rows.first() is some(top) and continues_upward(result.mask, @rows.size, top)
+  }
+
+  claim if succeeds and any row in result.mask.rows { row.cells.has(some(:glare)) } {
+    any row in @rows { row.glyphs.has('*') }
+  }
+
+  rows = @rows.reversed()
   bottom = rows.first() else fail Mistake { line: none, message: "there's no row between | bars" }
-  (bearings_line, labels) = draft.bearings
+  (bearings_line, labels) = @bearings
     else fail Mistake { line: none, message: "there's no line of bearings under the panorama" }
   columns = axes.fit_columns(labels, bottom.glyphs.size, bearings_line)
   floors = axes.fit_floors(rows.map(row => row.height))
 
-  var glyphs = rows.map(row => once_around(row, columns))
-  above = glyphs[glyphs.size - 1].map(glyph => continued_upward(glyph))
-  glyphs.grow_to(floors.size, above)
+  glyphs = whole_sky(rows, columns, floors.size)
+  var mask = mask_of(glyphs, columns, floors)
+  prove has_every_glyph(mask, rows)
+  prove continues_upward(mask, rows.size, @rows[0])
+  prove if glare.has_lamp(mask) {
+    any row in rows { row.glyphs.has('*') }
+  }
 
-  mask_rows = List.filled_by(floors.size, row => Row {
-    floor: floors[row],
-    cells: glyphs[row].map(glyph => cell_of(glyph)),
-  })
-
-  var mask = Mask { columns, rows: mask_rows }
-  glare.spread(edit mask, draft.glare else glare.default_radius)
+  glare.spread(edit mask, @glare else glare.default_radius)
 
   Sketch {
-    name: draft.name else default_name,
+    name: @name else default_name,
     mask,
     glyphs,
     labels: labels.filter(label => label.column <= columns.count),
   }
+}
+
+// Returns a character for each cell of the sky, given the rows that were drawn, from the bottom up.
+fn whole_sky(rows: [DrawnRow], columns: Columns, row_count: Int) -> List<List<Char>> {
+  require 0 < rows.size <= row_count
+
+  claim if succeeds {
+    result.size == row_count and every row, drawn in rows {
+      columns.count <= drawn.glyphs.size
+        and result[row] == drawn.glyphs[..columns.count]
+        and every column, glyph in drawn.glyphs {
+          meaning(glyph) == meaning(result[row][column % columns.count])
+        }
+    }
+  }
+
+  claim if succeeds {
+    every row in rows.size..result.size {
+      result[row].size == columns.count and every column, glyph in result[row] {
+        glyph == continued_upward(result[rows.size - 1][column])
+      }
+    }
+  }
+
+  var glyphs = rows.map(row => once_around(row, columns))
+  above = glyphs[glyphs.size - 1].map(glyph => continued_upward(glyph))
+  glyphs.grow_to(row_count, above)
+  glyphs
+}
+
+fn mask_of(glyphs: [List<Char>], columns: Columns, floors: [Altitude]) -> Mask {
+  require glyphs.size == floors.size
+
+  claim result.columns == columns and result.rows.map(row => row.floor) == floors
+  claim every row, drawn in glyphs {
+    drawn.size == columns.count
+      and every column, glyph in drawn { meaning(glyph) == some(result.rows[row].cells[column]) }
+  }
+
+  rows = List.filled_by(floors.size, row => Row {
+    floor: floors[row],
+    cells: glyphs[row].map(glyph => cell_of(glyph)),
+  })
+
+  Mask { columns, rows }
 }
 
 fn Draft.add(edit self, text: Str, line: Int) {
@@ -135,6 +227,14 @@ fn read_row(text: Str, line: Int) -> DrawnRow {
 
 // Drops the columns that were drawn again after the circle closed, so that none counts twice.
 fn once_around(row: DrawnRow, columns: Columns) -> List<Char> {
+  require columns.count <= row.glyphs.size
+
+  claim succeeds == every column, glyph in row.glyphs {
+    meaning(glyph) == meaning(row.glyphs[column % columns.count])
+  }
+
+  claim if succeeds { result == row.glyphs[..columns.count] }
+
   for column in columns.count..row.glyphs.size {
     if meaning(row.glyphs[column]) != meaning(row.glyphs[column % columns.count]) {
       fail Mistake {

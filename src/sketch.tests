@@ -97,6 +97,17 @@ test "a column that's drawn at both edges counts once" {
     == "f:1: columns 1 and 9 have the same bearing, but are drawn differently"
 }
 
+test "every column of an overlap has to match, in every row" {
+  (top, bottom, message) = each(
+    ("% #     % #", "#.*    ## *", "accepted"),
+    ("% #     %%#", "#.*    ## *", "f:1: columns 2 and 10 have the same bearing"),
+    ("% #     % %", "#.*    ## *", "f:1: columns 3 and 11 have the same bearing"),
+    ("% #     % #", "#.*    ##  ", "f:2: columns 3 and 11 have the same bearing"),
+  )
+
+  expect refusal("45 |{top}|\n 0 |{bottom}|\n    N E S W N").starts_with(message)
+}
+
 test "what can't be understood is refused with its line" {
   expect refusal("") == "f: there's no row between | bars"
   expect refusal("45 |  |\n 0 |  |") == "f: there's no line of bearings under the panorama"
