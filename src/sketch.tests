@@ -1,4 +1,6 @@
-import ./angles { Direction, degree }
+import random
+import ./angles { Direction, bearing_of, degree }
+import ./drawing { Drawing }
 import ./mask { View }
 
 const porch = """
@@ -124,4 +126,37 @@ test "what can't be understood is refused with its line" {
   expect refusal(porch.replace("&", "x")).starts_with("f:5: 'x' has no meaning here")
   expect refusal(porch.replace("&", "\t")).starts_with("f:5: a tab has no meaning here")
   expect refusal(porch.replace("60", "91")).starts_with("f:4: '91' isn't a height")
+}
+
+fn arcseconds(degrees: F64) -> Int { (degrees * 3600.0).round().to_int() else panic("finite") }
+
+fn name_of(view: View) -> Text {
+  match view {
+    :clear => "open"
+    :below_horizon => "ground"
+    :behind(obstacle) => obstacle.name
+  }
+}
+
+test "a generated sketch has the model's sky, right to the corners of each cell" (seed: u64) {
+  var rng = random.new(seed)
+  model = Drawing.random(edit rng)
+  mask = parse(model.text(edit rng), "").mask
+  sky = model.sky()
+  expect mask.rows.size == sky.size and mask.columns.count == model.count
+
+  // The mask rounds its edges to arcseconds, so this looks two of those inside each corner.
+  half_width = arcseconds(model.column_width() / 2.0) - 2
+  for row, inks in sky {
+    (floor, ceiling) = (arcseconds(model.floor(row)), arcseconds(model.floor(row + 1)))
+    altitudes = if floor == ceiling { [floor, floor] } else { [floor + 2, ceiling - 2] }
+    for column, ink in inks {
+      middle = arcseconds(model.middle_of_column(column))
+      for bearing in [bearing_of(middle - half_width), bearing_of(middle + half_width)] {
+        for altitude in altitudes {
+          expect name_of(mask.view(Direction { bearing, altitude })) == ink.name
+        }
+      }
+    }
+  }
 }

@@ -1,0 +1,133 @@
+// A plain model of a sketch, from README.md, which calls none of the program's code. It writes the
+// text of a file, and says what that text means. Angles are in degrees.
+import random { Rng }
+
+pub table Ink | glyphs: Str {
+  open        | "    ."
+  wall        | `#/\|_^=`
+  branches    | "%&@"
+  lamp        | "*"
+  glare       | ":"
+}
+
+pub data Drawing {
+  count: Int,         // the columns in one turn
+  overlap: Int,       // the columns that are drawn again after those
+  label_column: Int,  // where the first bearing is written
+  label_bearing: Int,
+  rise: Int,  // the rows climb this many degrees in every `run` rows
+  run: Int,
+  glare: Int?,
+  drawn: List<List<Ink>>,  // from the bottom row up
+}
+
+pub fn between(edit rng: Rng, low: Int, high: Int) -> Int { low + rng.below(high - low + 1) }
+
+pub fn Drawing.random(edit rng: Rng) -> Drawing {
+  count = between(edit rng, 8, 72)
+  overlap = if rng.below(2) == 0 { 0 } else { between(edit rng, 1, 8) }
+  run = between(edit rng, 1, 3)
+  rise = between(edit rng, 5 * run, if rng.below(2) == 0 { 12 * run } else { 90 })
+  percent_blocked = between(edit rng, 0, 60)
+  var drawn = List.filled_by(between(edit rng, run + 1, 90 * run / rise + 1), _ => {
+    List.filled_by(count, _ => {
+      if rng.below(100) >= percent_blocked { Ink.open } else { [Ink.wall, :branches][rng.below(2)] }
+    })
+  })
+
+  for _ in 0..rng.below(4) {
+    (row, column) = (rng.below(drawn.size), rng.below(count))
+    drawn[row][column] = :lamp
+  }
+
+  Drawing {
+    count,
+    overlap,
+    label_column: between(edit rng, 0, if overlap == 0 { 3 } else { overlap }),
+    label_bearing: rng.below(360),
+    rise,
+    run,
+    glare: if rng.below(2) == 0 { none } else { some(rng.below(50)) },
+    drawn,
+  }
+}
+
+pub fn Drawing.text(self, edit rng: Rng) -> Text {
+  var text = if @glare is some(radius) { "glare: {radius}\n" } else { "" }
+  for row, inks in reverse @drawn {
+    has_height = row == 0 or row == @run or (row * @rise % @run == 0 and rng.below(2) == 0)
+    text.add(if has_height { "{row * @rise / @run}".pad_start(2) + " |" } else { "   |" })
+    for column in 0..@count + @overlap {
+      glyphs = inks[column % @count].glyphs
+      text.push_char(Char(glyphs[rng.below(glyphs.size)]))
+    }
+
+    text.add("|\n")
+  }
+
+  // The second bearing is rounded to a whole degree, as a person would write it.
+  step = between(edit rng, 4, @count - 4)
+  second = (@label_bearing + (720 * step + @count) / (2 * @count)) % 360
+  text.add(" ".repeat(4 + @label_column) + "{@label_bearing}".pad_end(step))
+  text.add("{second}".pad_end(@count - step))
+  if @overlap > 0 { text.add("{@label_bearing}") }
+  text + "\n"
+}
+
+pub fn Drawing.column_width(self) -> F64 { 360.0 / F64(@count) }
+
+pub fn Drawing.middle_of_column(self, column: Int) -> F64 {
+  F64(@label_bearing) + F64(column - @label_column) * @column_width()
+}
+
+pub fn Drawing.floor(self, row: Int) -> F64 { min(F64(row * @rise) / F64(@run), 90.0) }
+
+// The drawn rows, and as many more as it takes to reach the zenith.
+fn Drawing.rows_in_sky(self) -> Int {
+  var rows = @drawn.size
+  while rows * @rise < 90 * @run { rows += 1 }
+  rows
+}
+
+// Returns the row and the column that a direction above the horizon passes through.
+pub fn Drawing.cell_at(self, bearing: F64, altitude: F64) -> (Int, Int) {
+  row = (altitude * F64(@run) / F64(@rise)).floor().to_int_clamped(0, @rows_in_sky() - 1)
+  turned = ((bearing - F64(@label_bearing)) / @column_width()).round().to_int() else panic("finite")
+  (row, (@label_column + turned).floor_mod(@count))
+}
+
+// Returns what's in each cell, from the horizon up to the zenith.
+pub fn Drawing.sky(self) -> List<List<Ink>> {
+  var sky = copy @drawn
+  above = @drawn[@drawn.size - 1].map(ink => if ink == :lamp { Ink.open } else { ink })
+  sky.grow_to(@rows_in_sky(), above)
+
+  for lamp_row, inks in @drawn {
+    for lamp_column, ink in inks {
+      if ink != :lamp { continue }
+
+      for row in 0..sky.size {
+        for column in 0..@count {
+          apart = degrees_apart(@middle(lamp_row, lamp_column), @middle(row, column))
+          if sky[row][column] == :open and apart < F64(@glare else 10) + 1e-7 {
+            sky[row][column] = :glare
+          }
+        }
+      }
+    }
+  }
+
+  sky
+}
+
+fn Drawing.middle(self, row: Int, column: Int) -> (F64, F64) {
+  (@middle_of_column(column), (@floor(row) + @floor(row + 1)) / 2.0)
+}
+
+// The angle between two directions, each a bearing and an altitude, by the haversine formula.
+pub fn degrees_apart(a: (F64, F64), b: (F64, F64)) -> F64 {
+  across = ((a.0 - b.0) / 2.0).to_radians().sin()
+  up = ((a.1 - b.1) / 2.0).to_radians().sin()
+  haversine = up * up + a.1.to_radians().cos() * b.1.to_radians().cos() * across * across
+  2.0 * haversine.clamp(0.0, 1.0).sqrt().asin().to_degrees()
+}
