@@ -94,6 +94,9 @@ test "the club's hours narrow the night, but never reach into daylight" with sce
     ("--date 2027-01-08 --from 02:00", "02:00-06:41"),
     ("--date 2027-01-08 --from 15:00 --until 11:00", "17:32-06:41"),
     ("--date 2027-10-30 --from 01:15 --until 01:30", "01:15 BST-01:30 GMT"),
+    ("--date 2027-10-30 --from 01:45 --until 01:15", "01:45 BST-01:15 GMT"),
+    ("--date 2027-03-27 --from 22:00 --until 12:30", "22:00 GMT-05:31 BST"),
+    ("--date 1800-01-08 --from 21:00 --until 23:00", "21:00-23:00"),
     ("--date 2027-03-27 --from 23:00 --until 01:30", "23:00 GMT-00:59 GMT"),
     ("--date 2027-03-27 --from 01:30 --until 03:00", "02:00 BST-03:00 BST"),
   )

@@ -12,6 +12,7 @@ pub table Twilight | depth: Int {
 }
 
 const minutes_per_day = 24 * 60
+const seconds_per_day = minutes_per_day * 60
 
 // The day from the Sun's noon to the next, so that no night is cut in two, whatever the clocks say.
 // `is_watched` says for each minute after `start` whether anyone is looking for stars.
@@ -43,27 +44,52 @@ pub data BackwardHours {}
 
 // Stops watching before `from` and after `until`, which are times on the clocks.
 pub fn Night.keep_hours(edit self, from: time.TimeOfDay?, until: time.TimeOfDay?, clocks: Zone) {
-  // Each time is measured from what the clocks show at the start, so 01:00 comes after 23:00.
-  opening = clocks.offset_at(@start).seconds
-  earliest = from.map(clock => seconds_until(clock, @start, opening)) else Int.min_value()
-  latest = until.map(clock => seconds_until(clock, @start, opening)) else Int.max_value()
-  if earliest > latest { fail BackwardHours {} }
+  // The hours can only take minutes away, so they never reach into daylight.
+  claim identical(self, Night { ..old self, is_watched: @is_watched })
+  claim @is_watched.size == old @is_watched.size
+  claim every minute, is_watched in @is_watched {
+    if is_watched { (old @is_watched)[minute] }
+  }
 
-  // If the clocks go back and show a time twice, the hours run from its first showing to its last.
+  claim if from is none and until is none { succeeds and @is_watched == old @is_watched }
+
+  // Each time is measured from what the clocks show at the start, so 01:00 comes after 23:00.
+  opening = minutes_ahead(clocks, @start)
   shown = List.filled_by(@is_watched.size, minute => {
-    minute * 60 + clocks.offset_at(@moment(minute)).seconds - opening
+    60 * (minute + shorter_way_round(minutes_ahead(clocks, @moment(minute)) - opening))
   })
+
+  earliest = from.map(clock => seconds_until(clock, @start, opening)) else Int.min_value()
+  var latest = until.map(clock => seconds_until(clock, @start, opening)) else Int.max_value()
+
+  // If a time is shown twice, the hours run from its first showing to its last. Clocks that go back
+  // do that during the night, and clocks that go forward do it at the two middays.
+  if shown.last() is some(closing) and latest <= closing - seconds_per_day {
+    latest += seconds_per_day
+  }
 
   first = shown.find_where(seconds => seconds >= earliest) else shown.size
   last = shown.find_last_where(seconds => seconds <= latest) else -1
+  if earliest > latest and first > last { fail BackwardHours {} }
+
   for minute in 0..shown.size {
     if not (first <= minute <= last) { @is_watched[minute] = false }
   }
 }
 
-fn seconds_until(clock: time.TimeOfDay, start: Moment, offset_seconds: Int) -> Int {
-  (clock.ms_since_midnight() / 1000 - start.seconds() - offset_seconds).floor_mod(
-    minutes_per_day * 60
+// Old offsets have seconds too, which the printed times leave out.
+fn minutes_ahead(clocks: Zone, moment: Moment) -> Int {
+  clocks.offset_at(moment).seconds.floor_div(60)
+}
+
+// A country that moves across the date line changes its date, but not its time of day.
+fn shorter_way_round(minutes: Int) -> Int {
+  (minutes + minutes_per_day / 2).floor_mod(minutes_per_day) - minutes_per_day / 2
+}
+
+fn seconds_until(clock: time.TimeOfDay, start: Moment, offset_minutes: Int) -> Int {
+  (clock.ms_since_midnight() / 1000 - start.seconds() - 60 * offset_minutes).floor_mod(
+    seconds_per_day
   )
 }
 

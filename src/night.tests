@@ -50,3 +50,34 @@ test "Sirius is due south at 23:34 on a January night in Greenwich" {
   expect track[0] is none
   expect track.find_where(seen => seen is some(at) and at.bearing >= 180 * degree) == 11 * 60 + 34
 }
+
+type Minute = Int where 0 <= it < 1440
+
+// Each time is read off the clocks at some minute of the night, as a user would copy it from a
+// list.
+test "the hours run from the first showing of --from to the last showing of --until" (
+  a: Minute,
+  b: Minute,
+) {
+  (date, zone_name, longitude) = each(
+    ("2027-01-08", "Asia/Kathmandu", 85.3),
+    ("2027-03-27", "Europe/London", 0.0),          // The clocks go forward.
+    ("2027-10-30", "Europe/London", 0.0),          // They go back.
+    ("2027-04-03", "Australia/Lord_Howe", 159.0),  // They go back by half an hour.
+    ("1800-01-08", "Europe/London", 0.0),          // They're 75 seconds behind Greenwich.
+    ("2011-12-29", "Pacific/Apia", -171.8),        // They skip a day.
+  )
+
+  clocks = tzdata.load(zone_name) else panic("that's a zone")
+  var night = night_of(date, Place { latitude: 0.0, longitude }, zone_name)
+  night.is_watched = List.filled(1440, true)
+  shown = List.filled_by(1440, minute => clocks.format("%H:%M", night.moment(minute)))
+  (from, until) = (shown[min(a, b)], shown[max(a, b)])
+  night.keep_hours(time.TimeOfDay.parse(from), time.TimeOfDay.parse(until), clocks)
+
+  first = shown.find(from) else panic("it was shown")
+  last = shown.find_last_where(clock => clock == until) else panic("it was shown")
+  expect night.is_watched.find(true) == first
+  expect night.is_watched.find_last_where(is_watched => is_watched) == last
+  expect night.dark_minutes() == last - first + 1
+}
