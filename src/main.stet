@@ -44,7 +44,12 @@ Options is cli.Cli {
 data Refusal { message: Text }
 
 fn read_text(file: cli.File) -> Text {
-  io.read_text(file.path()) catch e { fail Refusal { message: "{e.unquoted()}" } }
+  contents = io.read(file.path()) catch e { fail Refusal { message: "{e.unquoted()}" } }
+  contents.utf8() else {
+    bad_line = contents.split('\n').list().find_where(line => line.utf8() is none)
+    mistake = Mistake { line: bad_line.map(index => index + 1), message: "it isn't UTF-8 text" }
+    fail Refusal { message: mistake.describe(file.text()) }
+  }
 }
 
 fn read_spots(files: [cli.File]) -> List<Sketch> {

@@ -146,6 +146,17 @@ test "a bad option or file is refused, and no plan is printed" with scenarios {
   })
 }
 
+test "a file that isn't UTF-8 is refused with its line" with scenarios {
+  with_tool(() => {
+    tonight = "{greenwich} --date 2027-01-08"
+    latin1_degree: [u8] = [0xb0]
+    write_file("old", concat(["45 |    |\n 0 |    |\n    0", latin1_degree, " S\n"]))
+    expect refusal("{tonight} old") == "horizon: old:3: it isn't UTF-8 text\n"
+    write_file("stars", concat(["name,ra,dec\nVega,18:37,38", latin1_degree, "\nMira,2h,-3"]))
+    expect refusal("{tonight} field") == "horizon: stars:2: it isn't UTF-8 text\n"
+  })
+}
+
 test "a reader that goes away ends the tool quietly" with scenarios {
   with_tool(() => {
     process = start_command("{greenwich} --date 2027-01-08 field")

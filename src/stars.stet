@@ -16,7 +16,10 @@ fn read_rows(text: Str) -> List<Star> {
   var reader = csv.named_reader(text, ',')
   reader.rename_columns(name => name.trim().lower_ascii())
   if not ["name", "ra", "dec"].all(column => reader.names.has(column)) {
-    fail Mistake { line: 1, message: "the first line has to name the columns name, ra and dec" }
+    fail Mistake {
+      line: reader.line,
+      message: "the first line has to name the columns name, ra and dec",
+    }
   }
 
   var stars = List<Star>(), names = Set<Text>()

@@ -23,6 +23,30 @@ test "a declination keeps its sign, even with no whole degrees" {
   expect parse_declination("-90") == -90.0
 }
 
+type Hours = Int where 0 <= it < 24
+type Degrees = Int where 0 <= it < 90
+type Sixtieths = Int where 0 <= it < 60
+
+test "any position reads back as it was written" (
+  ra: (Hours, Sixtieths, Sixtieths),
+  dec: (Degrees, Sixtieths, Sixtieths),
+  is_southern: Bool,
+) {
+  right_ascension = F64(ra.0 * 3600 + ra.1 * 60 + ra.2) / 240.0
+  declination = F64(dec.0 * 3600 + dec.1 * 60 + dec.2) / if is_southern { -3600.0 } else { 3600.0 }
+  sign = if is_southern { "-" } else { "+" }
+  written = each(
+    "{ra.0.zero_pad(2)}:{ra.1.zero_pad(2)}:{ra.2.zero_pad(2)},{sign}{dec.0}:{dec.1}:{dec.2}",
+    "{ra.0}h{ra.1}m{ra.2}s,{sign}{dec.0}d{dec.1}m{dec.2}s",
+    "{right_ascension.to_fixed(8)}d,{declination.to_fixed(8)}",
+    "{(right_ascension / 15.0).to_fixed(9)}h,{sign}{dec.0}° {dec.1}′ {dec.2}\u{2033}",
+  )
+
+  position = parse("name,ra,dec\na,{written}")[0].position
+  expect position.right_ascension.is_near(right_ascension, 1e-7)
+  expect position.declination.is_near(declination, 1e-7)
+}
+
 test "an angle that's ambiguous or out of range is refused" {
   expect parse_right_ascension(
     each("6.75", "", "24:00", "360d", "-1:00", "6:60", "6:45:60", "6.5:30", "6:", "6h9s", "1:2:3:4")
@@ -47,6 +71,8 @@ test "a mistake is refused with its line" {
   header = "name,ra,dec\n"
   expect refusal(each("", "Vega,18:37,38"))
     == "f:1: the first line has to name the columns name, ra and dec"
+  expect refusal("\n\nname,ra").starts_with("f:3: the first line has to name")
+  expect refusal("name,ra,dec,RA\na,1h,1,2h") == "f:1: two columns have the same name"
   expect refusal(header) == "f: there are no stars in it"
   expect refusal(header + "a,1h,1\n\na,2h,2") == "f:4: 'a' is listed twice"
   expect refusal(header + " ,1h,1") == "f:2: the star's name is missing"

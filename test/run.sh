@@ -20,6 +20,14 @@ plan --stars "$examples/stars.csv" missing 2> err || code=$?
 [ "$code" = 2 ]
 expect_text err 'no such file or folder'
 
+# A plan that can't be written out isn't passed off as complete.
+if [ -w /dev/full ]; then
+  code=0
+  plan --stars "$examples/stars.csv" "$examples/garden.txt" > /dev/full 2> err || code=$?
+  [ "$code" = 3 ]
+  expect_text err 'the output is incomplete'
+fi
+
 # As many stars as the eye can see, from both example spots.
 awk 'BEGIN {
   print "name,ra,dec"
