@@ -1,10 +1,38 @@
 // Chooses the spot to watch a star from.
-import ./viewing { Period }
+import ./night { Track }
+import ./sketch { Sketch }
+import ./viewing { Period, clear_minutes, clear_periods }
+
+// Where to go for a star. `spot` is a position in the list of spots.
+pub data Choice { spot: Size, minutes: Int, longest: Period }
+
+pub fn choose(spots: [Sketch], track: Track) -> Choice? {
+  // The chosen spot shows the star, for as long as it says, and no other shows it for longer.
+  claim if result is some(choice) {
+    choice.spot < spots.size
+      and choice.minutes == clear_minutes(spots[choice.spot].mask, track)
+      and choice.minutes > 0
+  }
+
+  claim every spot in spots { clear_minutes(spot.mask, track) <= (result?.minutes else 0) }
+
+  claim if result is some(choice) and clear_periods(spots[choice.spot].mask, track) returns listed {
+    listed.has(choice.longest)
+      and every period in listed { period.minutes() <= choice.longest.minutes() }
+  }
+
+  periods = spots.map(spot => clear_periods(spot.mask, track))
+  scores = periods.map(at_spot => score(at_spot))
+  best = try best_spot(scores)
+  longest =
+    periods[best].max_by(period => period.minutes()) else panic("the best spot has a period")
+  Choice { spot: best, minutes: scores[best].total, longest }
+}
 
 // What one spot offers for one star, in minutes.
-pub data Score { total: Int, longest: Int }
+data Score { total: Int, longest: Int }
 
-pub fn score(periods: [Period]) -> Score {
+fn score(periods: [Period]) -> Score {
   claim result.total == periods.sum(period => period.last - period.first + 1)
   claim (result.total > 0) == (periods.size > 0)
   claim every period in periods { period.last - period.first + 1 <= result.longest }
@@ -17,7 +45,7 @@ pub fn score(periods: [Period]) -> Score {
 
 // Returns the position of the spot with the most clear minutes. A tie goes to the longest unbroken
 // period, and then to the spot that was given first.
-pub fn best_spot(scores: [Score]) -> Int? {
+fn best_spot(scores: [Score]) -> Int? {
   // Nobody is sent to a spot where the star never shows, or kept home when it shows somewhere.
   claim (result is not none) == scores.any(each => each.total > 0)
   claim if result is some(best) { 0 <= best < scores.size and scores[best].total > 0 }

@@ -78,16 +78,12 @@ fn recommendation_table(outing: Outing) -> Text {
 
 fn recommendation(outing: Outing, star: Star) -> List<Text> {
   track = outing.night.track(star.position)
-  periods = outing.spots.map(spot => viewing.clear_periods(spot.mask, track))
-  scores = periods.map(at_spot => recommend.score(at_spot))
-  best = recommend.best_spot(scores) else {
+  choice = recommend.choose(outing.spots, track) else {
     reason = if track.any(is_up) { "hidden at every spot" } else { "below the horizon throughout" }
     return [star.name, "none", "-", reason]
   }
 
-  longest =
-    periods[best].max_by(period => period.minutes()) else panic("the best spot has a period")
-  [star.name, outing.spots[best].name, length(scores[best].total), outing.span(longest)]
+  [star.name, outing.spots[choice.spot].name, length(choice.minutes), outing.span(choice.longest)]
 }
 
 fn panoramas(outing: Outing, spot: Sketch) -> List<Text> {

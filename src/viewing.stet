@@ -18,6 +18,15 @@ spec fn is_in_cell(mask: Mask, seen: Direction?, row: Int, column: Int) -> Bool 
     and mask.columns.covers(column, direction.bearing)
 }
 
+// How many of the watched minutes the star spends in open sky.
+pub spec fn clear_minutes(mask: Mask, track: [Direction?]) -> Int {
+  track.count(seen => seen is some(direction) and mask.view(direction) == :clear)
+}
+
+pub spec fn total_minutes(periods: [Period]) -> Int {
+  periods.sum(period => period.last - period.first + 1)
+}
+
 pub fn clear_periods(mask: Mask, track: [Direction?]) -> List<Period> {
   // No period has a minute that's unwatched, or when the star is below the horizon.
   claim every period in result {
@@ -40,6 +49,8 @@ pub fn clear_periods(mask: Mask, track: [Direction?]) -> List<Period> {
   // The periods are in order, and none is split in two.
   claim every i in 1..result.size { result[i - 1].last + 1 < result[i].first }
 
+  claim total_minutes(result) == clear_minutes(mask, track)
+
   runs(track.map(seen => seen is some(direction) and mask.view(direction) == :clear))
 }
 
@@ -48,9 +59,12 @@ pub fn runs(is_clear: [Bool]) -> List<Period> {
   claim every period in result { period.last < is_clear.size }
   claim every minute in 0..is_clear.size { is_listed(result, minute) == is_clear[minute] }
   claim every i in 1..result.size { result[i - 1].last + 1 < result[i].first }
+  claim total_minutes(result) == is_clear.count(each => each)
 
   var periods = List<Period>()
   for minute in 0..is_clear.size {
+    invariant total_minutes(periods) == is_clear[..minute].count(each => each)
+
     if not is_clear[minute] { continue }
 
     if periods.last() is some(latest) and latest.last + 1 == minute {
