@@ -8,25 +8,95 @@ const alphabet = "ABCDEFGHIJKLMNOPQRSTUVWXYZ"
 
 // One copy of a panorama. `legend` gives the letter of each star on it, by its place in the list.
 pub type Picture { marks: Map<Position, u8> = Map(), pub readonly legend: List<(u8, Int)> = [] }
+  // Each star has a capital of its own, and each mark is explained by the legend.
+  claim every i, entry in @legend {
+    entry.0 is 'A'..='Z' and every earlier in 0..i { @legend[earlier].0 != entry.0 }
+  }
+  claim every _, letter in @marks {
+    any entry in @legend { entry.0 == letter }
+  }
 
 // All of one spot's pictures. There's always one, so that a spot with no tracks is still shown.
 pub type Album { pub readonly pictures: List<Picture> = [Picture {}] }
 
 pub fn Album.new() -> Album { Album {} }
 
+// Whether the star is in this cell at some watched minute.
+spec fn passes_through(track: Track, mask: Mask, cell: Position) -> Bool {
+  any seen in track {
+    seen is some(direction) and mask.position_of(direction) == cell
+  }
+}
+
+// Whether every letter that `earlier` had is still there, and still stands for the same star.
+spec fn Picture.keeps(self, earlier: Picture) -> Bool {
+  @legend.size >= earlier.legend.size
+    and @legend[..earlier.legend.size] == earlier.legend
+    and every cell: Position {
+      every entry in earlier.legend {
+        (@marks.get(cell) == entry.0) == (earlier.marks.get(cell) == entry.0)
+      }
+    }
+}
+
+// Whether the legend ends with this star, and its letter is in just the cells that it passes
+// through.
+spec fn Picture.ends_with(self, star: Int, track: Track, mask: Mask) -> Bool {
+  @legend.last() is some((letter, last_star)) and last_star == star and every cell: Position {
+    (@marks.get(cell) == letter) == passes_through(track, mask, cell)
+  }
+}
+
 // Puts a track on the first picture where it covers no other, or else on a new one.
 pub fn Album.add(edit self, mask: Mask, star: Int, name: Str, track: Track) {
-  var cells = track.filter_map(seen => mask.position_of(try seen))
-  cells.dedup()
+  // No track hides another.
+  claim @pictures.size >= old @pictures.size
+  claim every i, earlier in old @pictures { @pictures[i].keeps(earlier) }
+
+  // A star that's ever up is drawn whole, on one picture.
+  claim if any seen in track { seen is some(direction) and direction.altitude >= 0 } {
+    any picture in @pictures { picture.ends_with(star, track, mask) }
+  } else {
+    identical(self, old self)
+  }
+
+  cells = cells_of(track, mask)
   if cells.is_empty() { return }
 
   at = @pictures.find_where(picture => picture.has_room_for(cells)) else @pictures.size
   if at == @pictures.size { @pictures.push(Picture {}) }
+  @pictures[at].add(star, name, cells)
+  prove @pictures[at].ends_with(star, track, mask)
+}
 
-  edit picture = @pictures[at]
-  letter = picture.free_letter(name)
-  picture.legend.push((letter, star))
-  for cell in cells { picture.marks[cell] = letter }
+fn cells_of(track: Track, mask: Mask) -> List<Position> {
+  claim every cell: Position { result.has(cell) == passes_through(track, mask, cell) }
+  claim result.is_empty()
+    != any seen in track { seen is some(direction) and direction.altitude >= 0 }
+
+  var cells = track.filter_map(seen => mask.position_of(try seen))
+  cells.dedup()
+  cells
+}
+
+fn Picture.add(edit self, star: Int, name: Str, cells: [Position]) {
+  proved require every cell in cells { not @marks.has(cell) }
+
+  claim @keeps(old self)
+  claim @legend.last() is some((letter, last_star))
+    and last_star == star
+    and every cell: Position { (@marks.get(cell) == letter) == cells.has(cell) }
+
+  letter = @free_letter(name)
+  @legend.push((letter, star))
+  for done, cell in cells {
+    invariant every other: Position {
+      @marks.get(other)
+        == if cells[..done].has(other) { some(letter) } else { (old @marks).get(other) }
+    }
+
+    @marks[cell] = letter
+  }
 }
 
 fn Picture.has_room_for(self, cells: [Position]) -> Bool {
@@ -54,6 +124,13 @@ pub fn Picture.draw(self, spot: Sketch) -> Text {
 }
 
 fn Picture.glyph(self, spot: Sketch, at: Position) -> Char {
+  // A track is in capitals just where the mask is open, which is when the list has the star in
+  // view.
+  claim if @marks.get(at) is some(letter) {
+    is_open = spot.mask.rows[at.row].cells[at.column] is none
+    Int(result) == if is_open { Int(letter) } else { Int(letter) - 'A' + 'a' }
+  }
+
   cell = spot.mask.rows[at.row].cells[at.column]
   if @marks.get(at) is some(letter) {
     Char(if cell is none { letter } else { letter.lower_ascii() })
