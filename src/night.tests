@@ -1,4 +1,7 @@
+import random
 import tzdata
+import ./almanac { Observer, star_slack, sun_slack }
+import ./drawing { degrees_apart }
 
 const greenwich = Place { latitude: 51.48, longitude: 0.0 }
 
@@ -49,6 +52,28 @@ test "Sirius is due south at 23:34 on a January night in Greenwich" {
   track = night.track(Equatorial { right_ascension: 101.287, declination: -16.716 })
   expect track[0] is none
   expect track.find_where(seen => seen is some(at) and at.bearing >= 180 * degree) == 11 * 60 + 34
+}
+
+test "the dark and the stars are the almanac's, anywhere from 1800 to 2200" (seed: u64) {
+  var rng = random.new(seed)
+  (latitude, longitude) = (180.0 * rng.float() - 90.0, 360.0 * rng.float() - 180.0)
+  (ra, dec) = (360.0 * rng.float(), 180.0 * rng.float() - 90.0)
+  (twilight, depth) =
+    [(Twilight.civil, 6.0), (:nautical, 12.0), (:astronomical, 18.0)][rng.below(3)]
+  date = time.Date { year: 1800, month: 1, day: 1 }.plus_days(rng.below(146_097))
+    else panic("it's before 2200")
+
+  night = of(date, Place { latitude, longitude }, Zone.new_utc(), twilight)
+  observer = Observer { latitude, longitude }
+  for minute, seen in night.track(Equatorial { right_ascension: ra, declination: dec }) {
+    moment = night.start + 1m * minute
+    sun = observer.sun_altitude(moment)
+    expect (seen is not none) == (sun < -depth) or sun.is_near(-depth, sun_slack)
+    if seen is some(direction) {
+      found = (F64(direction.bearing) / 3600.0, F64(direction.altitude) / 3600.0)
+      expect degrees_apart(found, observer.star(ra, dec, moment)) < star_slack
+    }
+  }
 }
 
 type Minute = Int where 0 <= it < 1440
