@@ -1,5 +1,7 @@
 // These tests run the real main on a simulated machine.
+import random
 import server/scenarios { CommandResult, run_command, start_command, write_file }
+import ./world { World }
 
 const open_field = "spot: Field\n45 |        |\n 0 |        |\n    N E S W\n"
 
@@ -174,121 +176,15 @@ test "names can't send control codes to the terminal" with scenarios {
   })
 }
 
-// What follows is a plain model of the whole command, which calls none of its code. It has other
-// formulas, and keeps to the year 2000 so that it needs no precession.
-type Degrees90 = Int where -90 <= it <= 90
-type Degrees180 = Int where -180 <= it <= 180
-type Hour = Int where 0 <= it < 24
-type DayOfYear = Int where 0 <= it < 365
-type Octant = Int where 0 <= it < 8
-
-// The two sets of formulas differ by up to this many degrees, so a minute when the star or the Sun
-// is that near an edge can go either way. Any other minute has one right answer.
-const slack = 0.02
-
-table Paint | glyph: Str | is_open: Bool {
-  blank     | " "        | true
-  dotted    | "."        | true
-  wall      | "#"        | false
-  branches  | "%"        | false
-}
-
-// `paint[row][octant]` is 30° high and 45° wide, from the horizon and from north.
-data World {
-  paint: [[Paint; 8]; 3],
-  latitude: Degrees90,
-  longitude: Degrees180,
-  day: DayOfYear,
-  ra_hours: Hour,
-  dec: Degrees90,
-}
-
-fn World.sketch_text(self, leftmost: Octant, repeats_edge: Bool) -> Text {
-  width = if repeats_edge { 9 } else { 8 }
-  var text = ""
-  for row in reverse 0..3 {
-    text.add("{(row * 30).zero_pad(2)} |")
-    for column in 0..width { text.add(@paint[row][(leftmost + column) % 8].glyph) }
-    text.add("|\n")
-  }
-
-  text
-    + "    {leftmost * 45}".pad_end(8)
-    + "{(leftmost + 4) % 8 * 45}".pad_end(4)
-    + "{leftmost * 45}"
-}
-
-// Returns the bearing and the altitude in degrees. The other angles are in radians.
-fn World.seen_at(self, days: F64, ra: F64, dec: F64) -> (F64, F64) {
-  rotation = (0.779_057_273_264 + 1.002_737_811_911_354_5 * days).floor_mod(1.0) * 360.0
-  hour_angle = (rotation + F64(@longitude)).to_radians() - ra
-  latitude = F64(@latitude).to_radians()
-  sine = latitude.sin() * dec.sin() + latitude.cos() * dec.cos() * hour_angle.cos()
-  from_south =
-    hour_angle.sin().atan2(hour_angle.cos() * latitude.sin() - dec.tan() * latitude.cos())
-  (from_south.to_degrees() + 180.0, sine.clamp(-1.0, 1.0).asin().to_degrees())
-}
-
-// Whether `is_listed` is right for this minute, if the star is moved by some degrees across and up.
-fn World.allows(self, is_listed: Bool, days: F64, across: F64, up: F64) -> Bool {
-  anomaly = (357.528 + 0.985_600_3 * days).to_radians()
-  center = 1.915 * anomaly.sin() + 0.02 * (2.0 * anomaly).sin()
-  along = (280.46 + 0.985_647_4 * days + center).to_radians()
-  sun_ra = (0.917_48 * along.sin()).atan2(along.cos())
-  sun_dec = (0.397_78 * along.sin()).asin()
-  sun_altitude = @seen_at(days, sun_ra, sun_dec).1
-  if sun_altitude >= -12.0 + slack { return not is_listed }
-  if sun_altitude >= -12.0 - slack and not is_listed { return true }
-
-  (bearing, altitude) = @seen_at(days, F64(@ra_hours * 15).to_radians(), F64(@dec).to_radians())
-  if altitude + up < 0.0 { return not is_listed }
-
-  // All the columns meet at the zenith, so a star that's there is on the edge of each.
-  if altitude > 90.0 - slack { return @paint[2].any(paint => paint.is_open == is_listed) }
-
-  turned = (bearing + across / altitude.to_radians().cos() + 22.5).floor_mod(360.0)
-  octant = (turned / 45.0).floor().to_int_clamped(0, 7)
-  row = ((altitude + up) / 30.0).floor().to_int_clamped(0, 2)
-  @paint[row][octant].is_open == is_listed
-}
-
-// Reads the periods back from the output, as minutes after the Sun's noon.
-fn listed_minutes(output: Str, noon_minute: Int) -> Set<Int> {
-  var minutes = Set<Int>()
-  for line in output.cut_text("RECOMMENDED").0.lines() {
-    if line.words().list() is ["Target", _, when, _, _, ..] {
-      ends = when.split('-').map(text => {
-        clock = time.TimeOfDay.parse(text) else panic("that's a time")
-        (clock.hour * 60 + clock.minute - noon_minute).floor_mod(1440)
-      })
-
-      for minute in ends[0]..=ends[1] { minutes.add(minute) }
-    }
-  }
-
-  minutes
-}
-
-test "the listed minutes are the model's, wherever the panorama is cut" (
-  world: World,
-  leftmost: Octant,
-  repeats_edge: Bool,
-) with scenarios {
+test "the plan is the model's, for any sketches, stars, place and night" (seed: u64)
+    with scenarios {
   set_time_limit(120s)
+  var rng = random.new(seed)
+  world = World.random(edit rng)
   with_tool(() => {
-    write_file("spot", world.sketch_text(leftmost, repeats_edge))
-    write_file("stars", "name,ra,dec\nTarget,{world.ra_hours}h,{world.dec}")
-    date =
-      time.Date { year: 2000, month: 1, day: 1 }.plus_days(world.day) else panic("it's in 2000")
-    result =
-      run_command("--stars stars --lat {world.latitude} --lon {world.longitude} --date {date} spot")
-    expect result.exit_code == 0
-
-    listed = listed_minutes(result.stdout, 720 - 4 * world.longitude)
-    for minute in 0..1440 {
-      days = F64(world.day) + F64(minute - 4 * world.longitude) / 1440.0
-      nudges = [(0.0, 0.0), (slack, slack), (slack, -slack), (-slack, slack), (-slack, -slack)]
-      expect nudges.any(((across, up)) => world.allows(listed.has(minute), days, across, up))
-    }
+    for (name, text) in world.files() { write_file(name, text) }
+    result = run_command(world.arguments())
+    expect result.exit_code == 0 and result.stderr == ""
+    world.check(result.stdout)
   })
 }

@@ -1,0 +1,253 @@
+// A plain model of the whole command, which calls none of its code. It makes up a club's files and
+// options, and judges the plan that's printed for them. A minute when the star or the Sun is within
+// the almanac's slack of an edge can go either way, and any other has one right answer.
+import random { Rng }
+import time
+import tzdata
+import zone { Zone }
+import ./almanac { Observer, star_slack, sun_slack }
+import ./drawing { Drawing, Ink, between }
+
+data Spot { name: Text, drawing: Drawing, text: Text, sky: List<List<Ink>> }
+data Star { name: Text, ra: F64, dec: F64 }
+
+// The first and the last of some minutes, counted from the start of the night.
+type Span = (Int, Int)
+
+pub type World {
+  observer: Observer,
+  date: time.Date,
+  zone_name: Text,
+  twilight: (Text, F64),
+  start: Moment,
+  clock: List<Text>,  // how each minute is printed
+  hours: Span?,       // minutes whose times are given as --from and --until
+  spots: List<Spot>,
+  stars: List<Star>,
+}
+
+const zone_names: List<Text> = [
+  "UTC", "Europe/London", "America/Santiago", "Australia/Sydney", "Asia/Kathmandu",
+  "Pacific/Kiritimati",
+]
+
+// These share letters, so that they compete for them in a legend.
+const star_names: List<Text> = ["Mira", "Mizar", "Alpha Ari", "61"]
+
+// In thousandths of a degree, and often at an end of the range or in its middle.
+fn random_angle(edit rng: Rng, limit: Int) -> F64 {
+  if rng.below(6) == 0 { return F64(limit * between(edit rng, -1, 1)) }
+  F64(between(edit rng, -limit * 1000, limit * 1000)) / 1000.0
+}
+
+// Often the evening before the clocks change.
+fn random_date(edit rng: Rng, clocks: Zone) -> time.Date {
+  any_day = time.Date { year: 1800, month: 1, day: 1 }.start_of_day() + 24h * rng.below(145_000)
+  if rng.below(3) == 0 and clocks.next_change(any_day) is some(change) {
+    return time.date(change - 12h)
+  }
+
+  time.date(any_day)
+}
+
+// The Sun's mean noon that's nearest to noon on the clocks.
+fn start_of_night(date: time.Date, longitude: F64, clocks: Zone) -> Moment {
+  greenwich_noon = date.start_of_day() + 12h
+  clock_noon = greenwich_noon - 1m * (clocks.offset_at(greenwich_noon).seconds / 60)
+  mean_noon = greenwich_noon - 1m * (longitude * 4.0).round().to_int_clamped(-720, 720)
+  [mean_noon, mean_noon - 24h, mean_noon + 24h].min_by(noon => (noon - clock_noon).seconds().abs())
+    else panic("there are three")
+}
+
+pub fn World.random(edit rng: Rng) -> World {
+  observer = Observer {
+    latitude: random_angle(edit rng, 90),
+    longitude: random_angle(edit rng, 180),
+  }
+
+  zone_name = zone_names[rng.below(zone_names.size)]
+  clocks = tzdata.load(zone_name) else panic("that's a zone")
+  date = random_date(edit rng, clocks)
+  start = start_of_night(date, observer.longitude, clocks)
+  changes = clocks.offset_at(start).seconds != clocks.offset_at(start + 24h).seconds
+  pattern = if changes { "%H:%M %Z" } else { "%H:%M" }
+  twilights: List<(Text, F64)> = [("civil", 6.0), ("nautical", 12.0), ("astronomical", 18.0)]
+  (a, b) = (rng.below(1440), rng.below(1440))
+  World {
+    observer,
+    date,
+    zone_name,
+    twilight: twilights[rng.below(3)],
+    start,
+    clock: List.filled_by(1440, minute => clocks.format(pattern, start + 1m * minute)),
+    hours: if rng.below(3) == 0 { some((min(a, b), max(a, b))) } else { none },
+    spots: List.filled_by(between(edit rng, 1, 3), index => {
+      drawing = Drawing.random(edit rng)
+      Spot { name: "spot{index}", text: drawing.text(edit rng), sky: drawing.sky(), drawing }
+    }),
+    stars: List.filled_by(between(edit rng, 1, star_names.size), index => Star {
+      name: star_names[index],
+      ra: F64(rng.below(360_000)) / 1000.0,
+      dec: random_angle(edit rng, 90),
+    }),
+  }
+}
+
+pub fn World.files(self) -> List<(Text, Text)> {
+  rows = @stars.map(star => "{star.name},{star.ra}d,{star.dec}\n")
+  @spots.map(spot => (spot.name, spot.text)) + [("stars", "name,ra,dec\n" + rows.join(""))]
+}
+
+pub fn World.arguments(self) -> Text {
+  var words = "--stars stars --lat {@observer.latitude} --lon {@observer.longitude} "
+    + "--date {@date} --zone {@zone_name} --twilight {@twilight.0} "
+  if @hours is some((from, until)) {
+    words.add("--from {@clock[from][..5]} --until {@clock[until][..5]} ")
+  }
+
+  words + @spots.map(spot => spot.name).join(" ")
+}
+
+// Where the star is at each minute of the night, as a bearing and an altitude.
+fn World.path(self, star: Star) -> List<(F64, F64)> {
+  List.filled_by(1440, minute => @observer.star(star.ra, star.dec, @start + 1m * minute))
+}
+
+// The cells that a star may be in, given the almanac's slack. None stands for below the horizon.
+fn Spot.cells_near(self, seen: (F64, F64)) -> List<(Int, Int)?> {
+  (bearing, altitude) = seen
+
+  // All the columns meet at the zenith, so a star that's there is on the edge of each.
+  bearings = if altitude > 89.9 {
+    List.filled_by(@drawing.count, column => @drawing.middle_of_column(column))
+  } else {
+    across = star_slack / altitude.to_radians().cos()
+    [bearing - across, bearing + across]
+  }
+
+  var cells = List<(Int, Int)?>()
+  for height in [altitude - star_slack, altitude + star_slack] {
+    for turn in bearings {
+      cells.push_unique(if height < 0.0 { none } else { some(@drawing.cell_at(turn, height)) })
+    }
+  }
+
+  cells
+}
+
+// What a star may be behind, in the words of the list, or "open".
+fn Spot.views_near(self, seen: (F64, F64)) -> List<Text> {
+  @cells_near(seen).map(cell => {
+    if cell is some((row, column)) { Text(@sky[row][column].name) } else { "horizon" }
+  })
+}
+
+// Splits a line of a table, whose columns are at least two spaces apart.
+fn cells_of(line: Str) -> List<Text> {
+  line.split_text("  ").filter(cell => not cell.is_blank()).map(cell => Text(cell.trim()))
+}
+
+// The rows that are under a title and a line of headings.
+fn table_under(title: Str, output: Str) -> List<List<Text>> {
+  rest = output.cut_text("\n{title}\n").1 else panic("the plan has no {title}")
+  rest.cut_text("\n\n").0.lines()[1..].map(line => cells_of(line))
+}
+
+// A zone's abbreviation can have a dash too, so this doesn't split the text at one.
+fn World.read_span(self, text: Str) -> Span {
+  first = @clock.find_where(
+    shown => text.starts_with(shown) and text[shown.size..].starts_with("-")
+  ) else panic("{text} doesn't start in the night")
+  last = @clock.find(text[@clock[first].size + 1..]) else panic("{text} doesn't end in the night")
+  (first, last)
+}
+
+fn includes(spans: [Span], minute: Int) -> Bool { spans.any(span => span.0 <= minute <= span.1) }
+
+fn length(minutes: Int) -> Text { "{minutes / 60}h{minutes % 60 / 10}{minutes % 10}m" }
+
+pub fn World.check(self, output: Str) {
+  watched = @check_hours(output.lines()[1])
+  if watched.is_empty() {
+    expect output.lines().size == 2
+    return
+  }
+
+  rows = table_under("CLEAR VIEWING PERIODS", output)
+  var pairs = rows.map(row => (row[0], row[1]))
+  pairs.dedup()
+  expect pairs == @stars.flat_map(star => @spots.map(spot => (star.name, spot.name)))
+
+  for star in @stars {
+    path = @path(star)
+    for spot in @spots {
+      own_rows = rows.filter(row => row[0] == star.name and row[1] == spot.name)
+      _ = @check_periods(own_rows, spot, path, watched)
+    }
+  }
+}
+
+// Returns the watched minutes, as the plan has them.
+fn World.check_hours(self, line: Str) -> List<Span> {
+  var watched = List<Span>()
+  if line.strip_prefix("Watching in the dark: ") is some(spans) {
+    watched = spans.split_text(" and ").map(span => @read_span(span))
+  } else {
+    expect line == "The sky isn't dark enough at any of the hours asked for."
+  }
+
+  var club = (0, 1439)
+  if @hours is some((from, until)) {
+    club.0 = @clock.find_where(shown => shown[..5] == @clock[from][..5]) else from
+    club.1 = @clock.find_last_where(shown => shown[..5] == @clock[until][..5]) else until
+  }
+
+  for minute in 0..1440 {
+    depth = -@observer.sun_altitude(@start + 1m * minute)
+    if includes(watched, minute) {
+      expect club.0 <= minute <= club.1 and depth > @twilight.1 - sun_slack
+    } else if club.0 <= minute <= club.1 {
+      expect depth < @twilight.1 + sun_slack
+    }
+  }
+
+  watched
+}
+
+// Checks the rows for one star at one spot, and returns their periods.
+fn World.check_periods(
+  self,
+  rows: [List<Text>],
+  spot: Spot,
+  path: [(F64, F64)],
+  watched: [Span],
+) -> List<Span> {
+  var periods = List<Span>()
+  if rows.size > 1 or rows[0][2] != "never" {
+    for row in rows {
+      (first, last) = @read_span(row[2])
+      expect first <= last and periods.all(earlier => earlier.1 + 1 < first)
+      periods.push((first, last))
+
+      expect row[3] == length(last - first + 1)
+      highest = path[first..=last].map(seen => seen.1).max() else panic("it has a minute")
+      expect row[4].trim_suffix("°").to_float() is some(degrees)
+        and degrees.is_near(highest, 0.5 + star_slack)
+      if includes(watched, last + 1) {
+        expect row[5] != "open" and spot.views_near(path[last + 1]).has(row[5])
+      } else {
+        expect row[5] == "end of night"
+      }
+    }
+  }
+
+  for minute, seen in path {
+    if includes(periods, minute) {
+      expect includes(watched, minute) and spot.views_near(seen).has("open")
+    } else if includes(watched, minute) {
+      expect spot.views_near(seen).any(view => view != "open")
+    }
+  }
+
+  periods
+}
