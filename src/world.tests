@@ -6,7 +6,7 @@ import time
 import tzdata
 import zone { Zone }
 import ./almanac { Observer, star_slack, sun_slack }
-import ./drawing { Drawing, Ink, between }
+import ./drawing { Drawing, Ink, between, degrees_apart }
 
 data Spot { name: Text, drawing: Drawing, text: Text, sky: List<List<Ink>> }
 data Star { name: Text, ra: F64, dec: F64 }
@@ -178,11 +178,24 @@ pub fn World.check(self, output: Str) {
   pairs.dedup()
   expect pairs == @stars.flat_map(star => @spots.map(spot => (star.name, spot.name)))
 
-  for star in @stars {
+  advice = table_under("RECOMMENDED SPOTS", output)
+  expect advice.map(row => row[0]) == @stars.map(star => star.name)
+  albums = @spots.map(spot => spot.read_pictures(output))
+
+  for index, star in @stars {
     path = @path(star)
-    for spot in @spots {
+    listed = @spots.map(spot => {
       own_rows = rows.filter(row => row[0] == star.name and row[1] == spot.name)
-      _ = @check_periods(own_rows, spot, path, watched)
+      @check_periods(own_rows, spot, path, watched)
+    })
+
+    is_drawn = albums[0].has(star.name)
+    @check_advice(advice[index][1..], listed, is_drawn)
+    for at, spot in @spots {
+      expect albums[at].has(star.name) == is_drawn
+      drawn = albums[at].get(star.name) else DrawnTrack { cells: Set(), course: "" }
+      up = @check_course(drawn.course, path, watched)
+      spot.check_track(drawn.cells, path, up, listed[at])
     }
   }
 }
@@ -250,4 +263,119 @@ fn World.check_periods(
   }
 
   periods
+}
+
+// The recommendation has to follow exactly from the periods that were listed for each spot.
+fn World.check_advice(self, advice: [Text], listed: [List<Span>], is_drawn: Bool) {
+  var best: List<Text> = [
+    "none",
+    "-",
+    if is_drawn { "hidden at every spot" } else { "below the horizon throughout" },
+  ]
+
+  var best_score = (0, 0)
+  for at, periods in listed {
+    total = periods.sum(span => span.1 - span.0 + 1)
+    for (first, last) in periods {
+      if (total, last - first + 1) > best_score {
+        best_score = (total, last - first + 1)
+        best = [@spots[at].name, length(total), "{@clock[first]}-{@clock[last]}"]
+      }
+    }
+  }
+
+  expect advice == best
+}
+
+// What a picture and its legend show of one star. Each cell is a row and a column.
+data DrawnTrack { cells: Set<(Int, Int)>, course: Text }
+
+// Checks that each of this spot's pictures shows its sky, and returns their tracks by star.
+fn Spot.read_pictures(self, output: Str) -> Map<Text, DrawnTrack> {
+  pictures = output.split_text("\n\n").filter(block => block.starts_with(@name))
+  expect not pictures.is_empty()
+
+  var tracks = Map<Text, DrawnTrack>()
+  for picture in pictures {
+    lines = picture.lines()
+    expect lines[@sky.size + 2][4 + @drawing.label_column..].starts_with("{@drawing.label_bearing}")
+
+    var legend = Map<u8, Text>()
+    for line in lines[@sky.size + 3..] {
+      [letter, name, course] = cells_of(line) else panic("a legend has three columns")
+      expect not legend.has(letter[0]) and not tracks.has(name)
+      legend[letter[0]] = name
+      tracks[name] = DrawnTrack { cells: Set(), course }
+    }
+
+    for row, inks in @sky {
+      line = lines[@sky.size - row]
+      floor = @drawing.floor(row)
+      expect line[..2].trim().to_float() == if floor == floor.round() { some(floor) } else { none }
+      expect line.size == inks.size + 5
+      for column, ink in inks {
+        glyph = line[4 + column]
+        if legend.get(glyph.upper_ascii()) is some(name) {
+          expect (glyph is 'A'..='Z') == (ink == :open)
+          tracks[name].cells.add((row, column))
+        } else {
+          expect ink.glyphs.bytes.has(glyph)
+        }
+      }
+    }
+  }
+
+  tracks
+}
+
+// Checks a legend's "ESE at 19:03 to WSW at 04:03", and returns the minutes when the star is up.
+fn World.check_course(self, course: Str, path: [(F64, F64)], watched: [Span]) -> List<Span> {
+  up = course.split_text(", then ").filter(leg => not leg.is_empty()).map(leg => {
+    (from, some(to)) = leg.cut_text(" to ") else panic("a leg has two ends")
+    (@check_waypoint(from, path), @check_waypoint(to, path))
+  })
+
+  for minute, seen in path {
+    if includes(up, minute) {
+      expect includes(watched, minute) and seen.1 > -star_slack
+    } else if includes(watched, minute) {
+      expect seen.1 < star_slack
+    }
+  }
+
+  up
+}
+
+fn World.check_waypoint(self, waypoint: Str, path: [(F64, F64)]) -> Int {
+  (point, some(shown)) = waypoint.cut_text(" at ") else panic("a waypoint has a time")
+  minute = @clock.find(shown) else panic("{shown} isn't in the night")
+  sixteenths = "N NNE NE ENE E ESE SE SSE S SSW SW WSW W WNW NW NNW".words().list().find(point)
+    else panic("{point} isn't a compass point")
+  (bearing, altitude) = path[minute]
+  expect altitude > 89.9
+    or degrees_apart((bearing, 0.0), (22.5 * F64(sixteenths), 0.0))
+      < 11.25 + star_slack / altitude.to_radians().cos()
+  minute
+}
+
+// The track has a cell for each minute that the star is up and no others, and a cell is in capitals
+// just if the list has the star in view while it's there.
+fn Spot.check_track(self, cells: Set<(Int, Int)>, path: [(F64, F64)], up: [Span], listed: [Span]) {
+  var explained = Set<(Int, Int)>()
+  for minute, seen in path {
+    is_listed = includes(listed, minute)
+    if not includes(up, minute) {
+      expect not is_listed
+      continue
+    }
+
+    marks = @cells_near(seen).filter_map(cell => cell).filter(cell => {
+      cells.has(cell) and (@sky[cell.0][cell.1] == :open) == is_listed
+    })
+
+    expect not marks.is_empty()
+    explained.extend(marks)
+  }
+
+  expect explained == cells
 }
