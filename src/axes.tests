@@ -39,6 +39,8 @@ test "bearings that leave a gap, double a column or run backward are refused" {
   expect refusal("N W S E", 8).starts_with("'W' is 4 columns too far left")
   expect refusal("E   S   W", 9).starts_with("'S' is 2 columns too far right")
   expect refusal("N E S W N", 7) == "'N' doesn't start under the panorama"
+  expect refusal("N 151", 6).starts_with("'151' is 1 column too far left")
+  expect refusal("N  149", 6).starts_with("'149' is 1 column too far right")
   expect refusal("N", 8) == "at least two bearings are needed"
   expect refusal(each("N 361", "N up", "N -90", "N\tS"), 8).contains("isn't a bearing")
 }

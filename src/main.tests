@@ -83,6 +83,34 @@ test "the tracks are drawn on each spot's panorama" with scenarios {
   })
 }
 
+test "the best spot can be anywhere in the list" with scenarios {
+  spots = each("field yard well", "yard field well", "well yard field")
+  with_tool(() => {
+    write_file("well", "30 |        |\n 0 |########|\n    N E S W")
+    expect run_command("{greenwich} --date 2027-01-08 {spots}").stdout.contains("""
+      Sirius    Field    9h01m  19:03-04:03
+      Pleiades  Field   11h21m  17:32-04:52
+      """)
+  })
+}
+
+test "tracks that share a cell are on numbered pictures" with scenarios {
+  with_tool(() => {
+    write_file("stars", "name,ra,dec\nMizar,13:23:56,+54:55:31\nAlcor,13:25:14,+54:59:17")
+    titles = run_command("{greenwich} --date 2027-01-08 field").stdout
+      .lines()
+      .filter(line => line.starts_with("Field"))
+    expect titles.join(", ") == "Field (1 of 2), Field (2 of 2)"
+  })
+}
+
+test "the heading says where the plan is for, and times are in UTC by default" with scenarios {
+  with_tool(() => {
+    output = run_command("--stars stars --lat -33.45 --lon -70.67 --date 2027-01-08 field").stdout
+    expect output.lines()[0] == "Night of 2027-01-08 at 33.45°S 70.67°W, with times in UTC"
+  })
+}
+
 test "times say which clock they're on when the clocks change" with scenarios {
   with_tool(() => {
     expect run_command("{greenwich} --date 2027-10-30 field").stdout.lines()[1]
@@ -144,6 +172,7 @@ test "a bad option or file is refused, and no plan is printed" with scenarios {
     expect refusal("{tonight} --date 2027-02-29 yard").contains("--date")
     expect refusal("{tonight} --from 01:00 --until 23:00 yard").contains("--from is after --until")
     expect refusal("{tonight} --date 9999-12-31 yard").contains("--date: has to be in the years")
+    expect refusal("{tonight} --date 0000-12-31 yard").contains("--date: has to be in the years")
     expect refusal(tonight).contains("SKETCH")
   })
 }

@@ -99,6 +99,15 @@ test "a column that's drawn at both edges counts once" {
     == "f:1: columns 1 and 9 have the same bearing, but are drawn differently"
 }
 
+test "the bearings under an overlap are dropped with it" {
+  labels = parse("45 |           |\n 0 |           |\n    N E S W N E", "").labels
+  expect labels.map(label => label.text) == ["N", "E", "S", "W", "N"]
+}
+
+test "a degree sign beside a row takes one place" {
+  expect parse("45°|%   |\n 0 | #  |\n    N S", "") == parse("45 |%   |\n 0 | #  |\n    N S", "")
+}
+
 test "every column of an overlap has to match, in every row" {
   (top, bottom, message) = each(
     ("% #     % #", "#.*    ## *", "accepted"),

@@ -49,6 +49,13 @@ test "the celestial pole stands as high as the latitude, anywhere and in any yea
     .is_near(place.latitude, 0.001)
 }
 
+test "a star that's a hair below the horizon isn't rounded up to it" {
+  north_pole = Place { latitude: 90.0, longitude: 0.0 }
+  (declination, altitude) = each((-0.000_01, -1), (0.000_01, 0))
+  star = Equatorial { right_ascension: 0.0, declination }
+  expect direction(star, north_pole, at("2027-01-08T12:00:00Z")).altitude == altitude
+}
+
 test "a star straight up or down has a direction" {
   noon = at("2027-01-08T12:00:00Z")
   north_pole = Place { latitude: 90.0, longitude: 0.0 }

@@ -54,8 +54,9 @@ test "an angle that's ambiguous or out of range is refused" {
 }
 
 test "a declination past a pole, or that isn't one, is refused" {
-  expect parse_declination(each("90:00:01", "-91", "4h", "--4", "-+4", "nan", "1e1", "1.2.3", "."))
-    is none
+  expect parse_declination(
+    each("90:00:00.1", "90:00:01", "-91", "4h", "--4", "-+4", "nan", "1e1", "1.2.3", ".")
+  ) is none
 }
 
 test "columns are found by name, and others are ignored" {
