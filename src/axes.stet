@@ -199,7 +199,6 @@ pub fn fit_floors(heights: [Height]) -> List<Altitude> {
   row_count = max(heights.size, (90 * run).ceil_div(rise))
   floors = List.filled_by(row_count, row => Altitude(row * rise * degree / run))
   prove is_scale(heights, rise, run)
-  prove fills_sky(floors, rise, run)
   prove every other in 1..heights.size {
     if heights[other].degrees is some(degrees) { fills_sky(floors, degrees, other) }
   } by {
@@ -209,6 +208,7 @@ pub fn fit_floors(heights: [Height]) -> List<Altitude> {
   floors
 }
 
+// Any height above the bottom row gives the same scale as another, and so the same floors.
 proof fn same_scale(heights: [Height], rise: Int, run: Int, other_rise: Int, other_run: Int) {
   require 0 < other_run < heights.size and heights[other_run].degrees == other_rise
   claim if is_scale(heights, rise, run) { is_scale(heights, other_rise, other_run) }

@@ -49,6 +49,7 @@ fn find_dazzled(mask: Mask, radius: Radius) -> List<List<Bool>> {
   count = mask.columns.count
   var dazzled = List.filled(mask.rows.size, List.filled(count, false))
   for lamp_row in 0..mask.rows.size {
+    // Until a lamp is found, nothing is dazzled.
     invariant has_lamp(mask) or dazzled == List.filled(mask.rows.size, List.filled(count, false))
 
     lamps = lamp_columns(mask.rows[lamp_row].cells)

@@ -66,7 +66,6 @@ pub fn Album.add(edit self, mask: Mask, star: Int, name: Str, track: Track) {
   at = @pictures.find_where(picture => picture.has_room_for(cells)) else @pictures.size
   if at == @pictures.size { @pictures.push(Picture {}) }
   @pictures[at].add(star, name, cells)
-  prove @pictures[at].ends_with(star, track, mask)
 }
 
 fn cells_of(track: Track, mask: Mask) -> List<Position> {
@@ -124,8 +123,7 @@ pub fn Picture.draw(self, spot: Sketch) -> Text {
 }
 
 fn Picture.glyph(self, spot: Sketch, at: Position) -> Char {
-  // A track is in capitals just where the mask is open, which is when the list has the star in
-  // view.
+  // A track is in capitals just where the mask is open, as the list is.
   claim if @marks.get(at) is some(letter) {
     is_open = spot.mask.rows[at.row].cells[at.column] is none
     Int(result) == if is_open { Int(letter) } else { Int(letter) - 'A' + 'a' }

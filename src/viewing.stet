@@ -63,6 +63,7 @@ pub fn runs(is_clear: [Bool]) -> List<Period> {
 
   var periods = List<Period>()
   for minute in 0..is_clear.size {
+    // Each clear minute so far has added one minute to the periods.
     invariant total_minutes(periods) == is_clear[..minute].count(each => each)
 
     if not is_clear[minute] { continue }
