@@ -29,11 +29,12 @@
 - On a night when the clocks change, each time has its zone's abbreviation. If a time is shown twice,
   `--from` means the first and `--until` the second.
 - If spots tie for clear minutes, the one with the longest unbroken period wins, and then the one
-  that was given first.
+  that was given first. Of a spot's equally long periods, the earliest is shown.
 - A cell is in glare if its middle is within the radius of the middle of a lamp's cell, measured
   across the sky. Nothing shields a cell from glare.
 - A track is drawn for the watched minutes when the star is above the horizon. Tracks that would
   share a cell go on separate copies of the panorama, which is always drawn up to the zenith.
 - A right ascension that's a bare number is refused, since it could be hours or degrees.
+- Sketches and star lists have to be UTF-8.
 - Two stars, or two spots, can't have the same name.
 - A date has to be in the years 1 to 9998, and a cell has to be at least an arcsecond wide and high.

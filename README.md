@@ -67,8 +67,9 @@ It exits with 0 after a plan, 2 for a mistake in an option or a file, and 3 if o
   are taken to go on to the zenith, so leave an empty row above those that don't.
 - **Bearings** are compass points or whole degrees from true north. Each starts under the column
   whose middle it names, and at least two are needed. The columns go once around, clockwise, from
-  wherever you like. If you repeat the first bearing under a column and not under the right bar,
-  the columns from there on are an overlap: they have to match the first ones, and count once.
+  wherever you like. If you repeat the first bearing, one turn is the distance between the two.
+  Any columns left over at the right are an overlap: they have to match the first ones, and count
+  once.
 - **Settings** are optional. `spot` is a name, which is otherwise the file's. `glare` is how many
   degrees around a lamp are too bright, which is otherwise 10. The ruled line is optional too.
 
@@ -83,19 +84,56 @@ horizon, and a tenth of a degree at 10°. Nor are the stars' own motions, or moo
 
 ## What's proved, and what's tested
 
-Proved, given a spot's mask and a star's direction at each minute:
+The proofs cover calls that return. They don't rule out a panic.
+
+### Proved
+
+**From a sketch to its mask,** once its lines have been read into rows, heights and bearings, and if
+it's accepted:
+
+- Each drawn character is in its own row and column of the mask, and only a space or a dot is open
+  sky. Every column of an overlap matches the one that it repeats, and counts once.
+- The first bearing is at the middle of its column, and each other is in the column above it, to
+  within an arcsecond. One turn ends where the first bearing is repeated, or else at the right bar.
+- Every bearing is in exactly one column, and one turn around the compass passes through each
+  column once, across the panorama's edges too.
+- The rows are evenly spaced, agree with every written height, and go up to the zenith. Above the
+  sketch, they have the top row's walls and branches, and are otherwise open.
+- Glare only ever changes open sky, and there's none without a lamp. How far it reaches is only
+  tested.
+
+**From a mask to the plan,** given a star's direction at each watched minute:
 
 - No period includes a minute when the star is below the horizon or in a blocked cell, or one that
   isn't watched. Every watched minute in an open cell is in a period, whatever is above that cell.
-- Every bearing is in exactly one column, and one turn around the compass passes through each
-  column once, across the panorama's edges too.
-- Given each spot's periods, the chosen spot shows the star, no other has more clear minutes, and
-  one is chosen whenever any shows it.
+- `--from` and `--until` never add a minute to the dark. Which ones they keep is only tested.
+- The chosen spot shows the star, no other has more clear minutes, and one is chosen whenever any
+  shows it. Its total is the count of those minutes, and its longest period is the longest there.
+- Adding a star that's ever up to a spot's pictures gives it a letter of its own on one of them, in
+  just the cells that it passes through, and changes no earlier track. That letter is a capital
+  just where the cell is open.
 
-Only tested:
+The proofs stop at these values. Turning them into lines of text is only tested.
 
-- Reading sketches and star lists, which includes placing the columns and dropping an overlap.
-- The spread of glare, against a plain model.
-- Where the stars and the Sun are, against the worked examples in Meeus's *Astronomical Algorithms*.
-- Which minutes are watched, the printed tables and times, and the pictures. The listed minutes
-  are compared with a separate model of the whole command, on generated sketches, places and stars.
+### Checked at run time
+
+A mask starts at the horizon, has its rows in order, and has a cell for each column in each row.
+Every bearing and altitude is in range. If one of those failed, the command would stop with a panic.
+
+### Only tested
+
+- **Reading a sketch's text,** that a good one is accepted, and that a bad one is refused with its
+  line. Generated sketches are compared with a plain model (src/drawing.tests) at the corners of
+  every cell. That includes glare, and its default of 10°.
+- **Reading a star list,** on examples and on generated positions.
+- **Where the stars and the Sun are,** against the worked examples in Meeus's *Astronomical
+  Algorithms*, and against other formulas (src/almanac.tests) for any place from 1800 to 2200. Those
+  agree to 0.002° for a star and 0.02° for the Sun. Both sets were written from memory, and neither
+  has been compared with an ephemeris. Nothing checks the stars' tracks in other years.
+- **Which minutes are watched,** including nights when the clocks change.
+- **What's printed.** A model of the whole command (src/world.tests) generates up to three spots
+  with lamps and overlaps, up to four stars, a place, a date, one of six time zones, a twilight and
+  the club's hours. It checks each minute of the list, that the recommendation follows from the
+  list, and that each cell of each picture agrees with the list and the sketch. A minute when the
+  star or the Sun is as near an edge as those formulas differ may go either way.
+- **Large input,** by test/run.sh: 9,000 stars, and a sketch of 3,600 by 900 cells.
