@@ -99,6 +99,20 @@ test "a column that's drawn at both edges counts once" {
     == "f:1: columns 1 and 9 have the same bearing, but are drawn differently"
 }
 
+// The bearings say that a column is 5° wide, so a turn takes 72.
+test "a column too many or too few is refused, even if the bearings stop part of the way round" {
+  (width, bearings) = each(
+    (73, "N".pad_end(18) + "E".pad_end(18) + "S"),
+    (71, "N".pad_end(36) + "S"),
+    (76, "N".pad_end(9) + "NE"),
+    (90, "0 10"),
+  )
+
+  row = " ".repeat(width)
+  expect refusal("45 |{row}|\n 0 |{row}|\n    {bearings}")
+    .starts_with("f:3: by the bearings a turn takes 72 columns, but {width} are drawn")
+}
+
 test "the bearings under an overlap are dropped with it" {
   labels = parse("45 |           |\n 0 |           |\n    N E S W N E", "").labels
   expect labels.map(label => label.text) == ["N", "E", "S", "W", "N"]
