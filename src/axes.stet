@@ -67,10 +67,25 @@ spec fn closes_circle(count: Int, labels: [Label], width: Int) -> Bool {
   }
 }
 
+// Whether each label would be at the very middle of its column, if a turn took `count` of them.
+spec fn is_spaced_for(labels: [Label], count: Int) -> Bool {
+  count > 0 and every i in 1..labels.size {
+    turn = full_circle - (labels[0].bearing - labels[i].bearing).floor_mod(full_circle)
+    (labels[i].column - labels[0].column) * full_circle == turn * count
+  }
+}
+
 // Finds where the columns point. If the first bearing is written a second time, the circle closes
 // there, and the result has fewer columns than the `width` that was drawn.
 pub fn fit_columns(labels: [Label], width: Int, line: Int) -> Columns {
   claim if succeeds { follows_labels(result, labels, width) }
+
+  // If the bearings say exactly how wide a column is, a spare or a missing one never changes that.
+  claim if succeeds {
+    every count: Int {
+      if is_spaced_for(labels, count) { result.count == count }
+    }
+  }
 
   [first, _, ..] = labels else fail Mistake { line, message: "at least two bearings are needed" }
 
