@@ -69,7 +69,8 @@ It exits with 0 after a plan, 2 for a mistake in an option or a file, and 3 if o
   whose middle it names, and at least two are needed. The columns go once around, clockwise, from
   wherever you like. If you repeat the first bearing, one turn is the distance between the two.
   Any columns left over at the right are an overlap: they have to match the first ones, and count
-  once.
+  once. If you don't repeat it, one turn is the picture's width, and the sketch is refused if the
+  bearings are spaced exactly for another. It's safest to repeat it.
 - **Settings** are optional. `spot` is a name, which is otherwise the file's. `glare` is how many
   degrees around a lamp are too bright, which is otherwise 10. The ruled line is optional too.
 
@@ -95,6 +96,7 @@ it's accepted:
   sky. Every column of an overlap matches the one that it repeats, and counts once.
 - The first bearing is at the middle of its column, and each other is in the column above it, to
   within an arcsecond. One turn ends where the first bearing is repeated, or else at the right bar.
+  If the bearings stand exactly on the middles of some number of columns, the mask has that many.
 - Every bearing is in exactly one column, and one turn around the compass passes through each
   column once, across the panorama's edges too.
 - The rows are evenly spaced, agree with every written height, and go up to the zenith. Above the

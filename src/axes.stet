@@ -112,7 +112,38 @@ pub fn fit_columns(labels: [Label], width: Int, line: Int) -> Columns {
     }
   }
 
+  // Bearings that stop part of the way round would still be in their columns if a few were doubled
+  // or missing, and everything beyond them would be in the wrong place.
+  if count_by_spacing(labels) is some(spaced) and spaced != count {
+    fail Mistake {
+      line,
+      message: "by the bearings a turn takes {spaced} columns, but {width} are drawn: mend the "
+        + "picture, or write bearings all the way round",
+    }
+  }
+
   columns
+}
+
+// Returns how many columns to a turn would put each label at the very middle of its own, or none if
+// no number would, as when they've been rounded to the nearest column.
+fn count_by_spacing(labels: [Label]) -> Int? {
+  require labels.size >= 2
+
+  claim every count: Int { is_spaced_for(labels, count) == (result == count) }
+
+  first = labels[0]
+  count = (labels[1].column - first.column) * full_circle / turn_between(first, labels[1])
+  is_exact = labels[1..].all(
+    label => (label.column - first.column) * full_circle == turn_between(first, label) * count
+  )
+
+  if count > 0 and is_exact { count } else { none }
+}
+
+// Clockwise, and a whole turn if the bearings are the same.
+fn turn_between(from: Label, to: Label) -> Int {
+  full_circle - bearing_of(from.bearing - to.bearing)
 }
 
 // A bearing that falls on the line between two columns may be written under either.

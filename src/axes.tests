@@ -21,6 +21,19 @@ test "a bearing between two columns may be under either" {
   expect columns_for(each("N E  S W", "N  E S  W"), 10).count == 10
 }
 
+test "a turn can have any number of columns, if the bearings go all the way round" {
+  for width in 8..=400 {
+    var line = ""
+    for quarter, point in ["N", "E", "S", "W"] {
+      line = line.pad_end((quarter * width + 2) / 4) + point
+    }
+
+    expect columns_for(line.pad_end(width) + "N", width).count == width
+    expect columns_for("N".pad_end(width / 2) + "S".pad_end(width - width / 2) + "N", width).count
+      == width
+  }
+}
+
 test "a column can be as narrow as an arcsecond, but no narrower" {
   expect columns_for("N{" ".repeat(full_circle - 1)}N", full_circle).count == full_circle
   expect refusal("N{" ".repeat(full_circle)}N", full_circle + 1)

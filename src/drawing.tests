@@ -65,13 +65,22 @@ pub fn Drawing.text(self, edit rng: Rng) -> Text {
     text.add("|\n")
   }
 
-  // The second bearing is rounded to a whole degree, as a person would write it.
-  step = between(edit rng, 4, @count - 4)
-  second = (@label_bearing + (720 * step + @count) / (2 * @count)) % 360
+  var step = between(edit rng, 4, @count - 4)
+  while @overlap == 0 and @suggests_another_count(step) { step = between(edit rng, 4, @count - 4) }
+  second = (@label_bearing + @degrees_across(step)) % 360
   text.add(" ".repeat(4 + @label_column) + "{@label_bearing}".pad_end(step))
   text.add("{second}".pad_end(@count - step))
   if @overlap > 0 { text.add("{@label_bearing}") }
   text + "\n"
+}
+
+// Rounded to a whole degree, as a person would write it.
+fn Drawing.degrees_across(self, columns: Int) -> Int { (720 * columns + @count) / (2 * @count) }
+
+// Two bearings alone are refused if the rounding makes them exact for a turn of another length.
+fn Drawing.suggests_another_count(self, step: Int) -> Bool {
+  degrees = @degrees_across(step)
+  step * 360 % degrees == 0 and step * 360 / degrees != @count
 }
 
 pub fn Drawing.column_width(self) -> F64 { 360.0 / F64(@count) }
