@@ -137,6 +137,21 @@ test "the club's hours narrow the night, but never reach into daylight" with sce
   })
 }
 
+// A pole has no longitude or zone of its own. These put the Sun's noon within an hour of a change.
+test "the club's hours hold when the clocks change as a polar night starts or ends" with scenarios {
+  (north, south) = ("--lat 90 --zone Europe/London", "--lat -90 --zone Africa/Casablanca")
+  (options, hours) = each(
+    ("{north} --lon 170 --date 2027-10-31 --from 01:10 --until 09:00", "01:10 GMT-09:00 GMT"),
+    ("{south} --lon 155 --date 2018-06-17 --from 02:10", "02:10 +01-02:39 +01"),
+    ("{south} --lon 145 --date 2018-06-16 --until 02:30", "02:20 +00-02:30 +00"),
+  )
+
+  with_tool(() => {
+    expect run_command("--stars stars {options} field").stdout
+      .contains("Watching in the dark: {hours}\n")
+  })
+}
+
 test "the club's hours can change the recommended spot" with scenarios {
   with_tool(() => {
     write_file("alley", "60 |#### ###|\n 0 |#### ###|\n    N E S W")
