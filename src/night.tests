@@ -95,14 +95,36 @@ test "the hours run from the first showing of --from to the last showing of --un
 
   clocks = tzdata.load(zone_name) else panic("that's a zone")
   var night = night_of(date, Place { latitude: 0.0, longitude }, zone_name)
-  night.is_watched = List.filled(1440, true)
-  shown = List.filled_by(1440, minute => clocks.format("%H:%M", night.moment(minute)))
+  night.expect_hours(clocks, a, b)
+}
+
+test "the hours hold wherever in the night the clocks change" (a: Minute, b: Minute, at: Minute) {
+  (zone_name, after) = each(
+    ("Europe/London", "2027-01-01T00:00:00Z"),
+    ("Europe/London", "2027-07-01T00:00:00Z"),
+    ("Antarctica/Troll", "2027-01-01T00:00:00Z"),  // These change by two hours.
+    ("Antarctica/Troll", "2027-07-01T00:00:00Z"),
+  )
+
+  clocks = tzdata.load(zone_name) else panic("that's a zone")
+  change = clocks.next_change(time.parse(after) else panic("that's a time"))
+    else panic("it has summer time")
+  for minutes_before in [10, 1430, at] {
+    var night = Night { place: greenwich, start: change - 1m * minutes_before, is_watched: [] }
+    night.expect_hours(clocks, a, b)
+  }
+}
+
+// Gives the times that are shown at two of the night's minutes as --from and --until.
+fn Night.expect_hours(edit self, clocks: Zone, a: Minute, b: Minute) {
+  @is_watched = List.filled(1440, true)
+  shown = List.filled_by(1440, minute => clocks.format("%H:%M", @moment(minute)))
   (from, until) = (shown[min(a, b)], shown[max(a, b)])
-  night.keep_hours(time.TimeOfDay.parse(from), time.TimeOfDay.parse(until), clocks)
+  @keep_hours(time.TimeOfDay.parse(from), time.TimeOfDay.parse(until), clocks)
 
   first = shown.find(from) else panic("it was shown")
   last = shown.find_last_where(clock => clock == until) else panic("it was shown")
-  expect night.is_watched.find(true) == first
-  expect night.is_watched.find_last_where(is_watched => is_watched) == last
-  expect night.dark_minutes() == last - first + 1
+  expect @is_watched.find(true) == first
+  expect @is_watched.find_last_where(is_watched => is_watched) == last
+  expect @dark_minutes() == last - first + 1
 }
