@@ -80,7 +80,9 @@ fn read_outing(options: Options) -> Outing {
   place = Place { latitude: options.latitude, longitude: options.longitude }
   var tonight = night.of(options.date, place, clocks, options.twilight)
   tonight.keep_hours(options.from, options.until, clocks) catch _ {
-    fail Refusal { message: "--from is after --until, in a night that runs from midday to midday" }
+    fail Refusal {
+      message: "--from and --until leave no time, in a night that runs from midday to midday",
+    }
   }
 
   Outing {

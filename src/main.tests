@@ -126,6 +126,9 @@ test "the club's hours narrow the night, but never reach into daylight" with sce
     ("--date 2027-10-30 --from 01:15 --until 01:30", "01:15 BST-01:30 GMT"),
     ("--date 2027-10-30 --from 01:45 --until 01:15", "01:45 BST-01:15 GMT"),
     ("--date 2027-03-27 --from 22:00 --until 12:30", "22:00 GMT-05:31 BST"),
+    ("--date 2027-10-30 --from 12:30 --until 21:00", "18:52 BST-21:00 BST"),
+    ("--date 2027-10-30 --from 21:00 --until 12:30", "21:00 BST-05:36 GMT"),
+    ("--date 2027-01-08 --from 21:00:01 --until 22:00:59", "21:01-22:00"),
     ("--date 1800-01-08 --from 21:00 --until 23:00", "21:00-23:00"),
     ("--date 2027-03-27 --from 23:00 --until 01:30", "23:00 GMT-00:59 GMT"),
     ("--date 2027-03-27 --from 01:30 --until 03:00", "02:00 BST-03:00 BST"),
@@ -185,7 +188,9 @@ test "a bad option or file is refused, and no plan is printed" with scenarios {
     expect refusal("{tonight} --lon -181 yard").contains("--lon: has to be from -180 to 180")
     expect refusal("{tonight} --lon nan yard").contains("--lon")
     expect refusal("{tonight} --date 2027-02-29 yard").contains("--date")
-    expect refusal("{tonight} --from 01:00 --until 23:00 yard").contains("--from is after --until")
+    expect refusal("{tonight} --from 01:00 --until 23:00 yard").contains("leave no time")
+    skipped_hour = "--date 2027-03-27 --from 01:15 --until 01:45"
+    expect refusal("{greenwich} {skipped_hour} yard").contains("leave no time")
     expect refusal("{tonight} --date 9999-12-31 yard").contains("--date: has to be in the years")
     expect refusal("{tonight} --date 0000-12-31 yard").contains("--date: has to be in the years")
     expect refusal(tonight).contains("SKETCH")

@@ -40,7 +40,7 @@ fn solar_noon(date: time.Date, place: Place, clocks: Zone) -> Moment {
   greenwich_noon + 1m * (days_apart * minutes_per_day - sun_ahead)
 }
 
-pub data BackwardHours {}
+pub data EmptyHours {}
 
 // Stops watching before `from` and after `until`, which are times on the clocks.
 pub fn Night.keep_hours(edit self, from: time.TimeOfDay?, until: time.TimeOfDay?, clocks: Zone) {
@@ -53,44 +53,37 @@ pub fn Night.keep_hours(edit self, from: time.TimeOfDay?, until: time.TimeOfDay?
 
   claim if from is none and until is none { succeeds and @is_watched == old @is_watched }
 
-  // Each time is measured from what the clocks show at the start, so 01:00 comes after 23:00.
-  opening = minutes_ahead(clocks, @start)
-  shown = List.filled_by(@is_watched.size, minute => {
-    60 * (minute + shorter_way_round(minutes_ahead(clocks, @moment(minute)) - opening))
-  })
-
-  earliest = from.map(clock => seconds_until(clock, @start, opening)) else Int.min_value()
-  var latest = until.map(clock => seconds_until(clock, @start, opening)) else Int.max_value()
-
-  // If a time is shown twice, the hours run from its first showing to its last. Clocks that go back
-  // do that during the night, and clocks that go forward do it at the two middays.
-  if shown.last() is some(closing) and latest <= closing - seconds_per_day {
-    latest += seconds_per_day
-  }
-
-  first = shown.find_where(seconds => seconds >= earliest) else shown.size
-  last = shown.find_last_where(seconds => seconds <= latest) else -1
-  if earliest > latest and first > last { fail BackwardHours {} }
+  shown = List.filled_by(@is_watched.size, minute => time_shown(clocks, @moment(minute)))
+  first = from.map(clock => first_showing(shown, second_of_day(clock))) else 0
+  last = until.map(clock => last_showing(shown, second_of_day(clock))) else shown.size
+  if first > last { fail EmptyHours {} }
 
   for minute in 0..shown.size {
     if not (first <= minute <= last) { @is_watched[minute] = false }
   }
 }
 
+type SecondOfDay = Int where 0 <= it < seconds_per_day
+
+fn second_of_day(clock: time.TimeOfDay) -> SecondOfDay { clock.ms_since_midnight() / 1000 }
+
 // Old offsets have seconds too, which the printed times leave out.
-fn minutes_ahead(clocks: Zone, moment: Moment) -> Int {
-  clocks.offset_at(moment).seconds.floor_div(60)
+fn time_shown(clocks: Zone, moment: Moment) -> SecondOfDay {
+  minutes = (moment.seconds() + clocks.offset_at(moment).seconds).floor_div(60)
+  60 * minutes.floor_mod(minutes_per_day)
 }
 
-// A country that moves across the date line changes its date, but not its time of day.
-fn shorter_way_round(minutes: Int) -> Int {
-  (minutes + minutes_per_day / 2).floor_mod(minutes_per_day) - minutes_per_day / 2
+// A time that the clocks never show, such as one that they skip, stands for the next that they do.
+fn first_showing(shown: [SecondOfDay], wanted: SecondOfDay) -> Int {
+  shown.find_min_by(each => (each - wanted).floor_mod(seconds_per_day))
+    else panic("a night has minutes")
 }
 
-fn seconds_until(clock: time.TimeOfDay, start: Moment, offset_minutes: Int) -> Int {
-  (clock.ms_since_midnight() / 1000 - start.seconds() - 60 * offset_minutes).floor_mod(
-    seconds_per_day
-  )
+// A time that the clocks never show stands for the last that they show before it.
+fn last_showing(shown: [SecondOfDay], wanted: SecondOfDay) -> Int {
+  from_end = shown.reversed().find_min_by(each => (wanted - each).floor_mod(seconds_per_day))
+    else panic("a night has minutes")
+  shown.size - 1 - from_end
 }
 
 pub fn Night.moment(self, minute: Int) -> Moment { @start + 1m * minute }
