@@ -108,7 +108,9 @@ it's accepted:
 
 - No period includes a minute when the star is below the horizon or in a blocked cell, or one that
   isn't watched. Every watched minute in an open cell is in a period, whatever is above that cell.
-- `--from` and `--until` never add a minute to the dark. Which ones they keep is only tested.
+- `--from` and `--until` never add a minute to the dark. If the night's clocks show their times, they
+  keep just the dark minutes from the first showing of one to the last showing of the other. Reading
+  the clocks, and a time that they never show, are only tested.
 - The chosen spot shows the star, no other has more clear minutes, and one is chosen whenever any
   shows it. Its total is the count of those minutes, and its longest period is the longest there.
 - Adding a star that's ever up to a spot's pictures gives it a letter of its own on one of them, in

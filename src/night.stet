@@ -42,6 +42,11 @@ fn solar_noon(date: time.Date, place: Place, clocks: Zone) -> Moment {
 
 pub data EmptyHours {}
 
+// Whether the clocks show this time at one of the minutes from `first` up to `end`.
+spec fn Night.shows(self, clocks: Zone, clock: time.TimeOfDay, first: Int, end: Int) -> Bool {
+  any minute in first..end { time_shown(clocks, @moment(minute)) == second_of_day(clock) }
+}
+
 // Stops watching before `from` and after `until`, which are times on the clocks.
 pub fn Night.keep_hours(edit self, from: time.TimeOfDay?, until: time.TimeOfDay?, clocks: Zone) {
   // The hours can only take minutes away, so they never reach into daylight.
@@ -53,14 +58,59 @@ pub fn Night.keep_hours(edit self, from: time.TimeOfDay?, until: time.TimeOfDay?
 
   claim if from is none and until is none { succeeds and @is_watched == old @is_watched }
 
+  // A dark minute is kept if the clocks have shown `from` by then, and have still to show `until`.
+  claim every minute, was_watched in old @is_watched {
+    if was_watched
+        and (if from is some(clock) { @shows(clocks, clock, 0, minute + 1) })
+        and (if until is some(clock) { @shows(clocks, clock, minute, @is_watched.size) }) {
+      succeeds and @is_watched[minute]
+    }
+  }
+
+  // If the clocks show a time at all, no minute is kept before `from`, or after `until`.
+  claim if succeeds
+      and from is some(clock)
+      and (old self).shows(clocks, clock, 0, @is_watched.size) {
+    every minute, is_watched in @is_watched {
+      if is_watched { (old self).shows(clocks, clock, 0, minute + 1) }
+    }
+  }
+
+  claim if succeeds
+      and until is some(clock)
+      and (old self).shows(clocks, clock, 0, @is_watched.size) {
+    every minute, is_watched in @is_watched {
+      if is_watched { (old self).shows(clocks, clock, minute, @is_watched.size) }
+    }
+  }
+
   shown = List.filled_by(@is_watched.size, minute => time_shown(clocks, @moment(minute)))
   first = from.map(clock => first_showing(shown, second_of_day(clock))) else 0
   last = until.map(clock => last_showing(shown, second_of_day(clock))) else shown.size
   if first > last { fail EmptyHours {} }
 
-  for minute in 0..shown.size {
-    if not (first <= minute <= last) { @is_watched[minute] = false }
+  prove if from is some(clock) and @shows(clocks, clock, 0, shown.size) {
+    first < shown.size and time_shown(clocks, @moment(first)) == second_of_day(clock)
   }
+
+  prove if until is some(clock) and @shows(clocks, clock, 0, shown.size) {
+    last < shown.size and time_shown(clocks, @moment(last)) == second_of_day(clock)
+  }
+
+  prove every minute in first..shown.size {
+    if from is some(clock) and @shows(clocks, clock, 0, shown.size) {
+      @shows(clocks, clock, 0, minute + 1)
+    }
+  }
+
+  prove every minute in 0..=last {
+    if until is some(clock) and @shows(clocks, clock, 0, shown.size) {
+      @shows(clocks, clock, minute, shown.size)
+    }
+  }
+
+  @is_watched =
+    List.filled_by(shown.size, minute => @is_watched[minute] and first <= minute <= last)
 }
 
 type SecondOfDay = Int where 0 <= it < seconds_per_day
@@ -75,12 +125,22 @@ fn time_shown(clocks: Zone, moment: Moment) -> SecondOfDay {
 
 // A time that the clocks never show, such as one that they skip, stands for the next that they do.
 fn first_showing(shown: [SecondOfDay], wanted: SecondOfDay) -> Int {
+  claim 0 <= result < shown.size
+  claim every minute, each in shown {
+    if each == wanted { result <= minute and shown[result] == wanted }
+  }
+
   shown.find_min_by(each => (each - wanted).floor_mod(seconds_per_day))
     else panic("a night has minutes")
 }
 
 // A time that the clocks never show stands for the last that they show before it.
 fn last_showing(shown: [SecondOfDay], wanted: SecondOfDay) -> Int {
+  claim 0 <= result < shown.size
+  claim every minute, each in shown {
+    if each == wanted { result >= minute and shown[result] == wanted }
+  }
+
   from_end = shown.reversed().find_min_by(each => (wanted - each).floor_mod(seconds_per_day))
     else panic("a night has minutes")
   shown.size - 1 - from_end
