@@ -175,6 +175,18 @@ test "a night that never gets dark says so" with scenarios {
   })
 }
 
+// In summer time, the Sun's noon is at 13:00, so 12:00 is in the night's last hour.
+test "a plan with no time in it says when the night starts and ends" with scenarios {
+  with_tool(() => {
+    tonight = "{greenwich} --date 2027-04-10 --from 12:00"
+    night = "in a night that runs from 13:00 to 12:59"
+    expect run_command("{tonight} field").stdout.lines()[1]
+      == "The sky isn't dark enough at any of the hours asked for, {night}."
+    expect refusal("{tonight} --until 23:00 field")
+      == "horizon: --from and --until leave no time, {night}\n"
+  })
+}
+
 test "a bad option or file is refused, and no plan is printed" with scenarios {
   with_tool(() => {
     tonight = "{greenwich} --date 2027-01-08"
