@@ -8,6 +8,10 @@
 - **How far does a lamp glare?** Taken to be 10° around it, unless the sketch says otherwise.
 - **When is it night?** Taken to be while the Sun is more than 12° below the horizon, unless the
   command line chooses another twilight.
+- **What does an hour around midday mean?** `--from` and `--until` are taken to be between the Sun's
+  noon and the next. So where that's at 13:00, `--from 12:00` means the next day and leaves no dark,
+  and a polar night can't be watched from 10:00 until 14:00. The plan then says when its night runs.
+  The alternative is to let the hours choose the 24 that are looked at.
 - **Which spot is best?** Taken to be the one with the most clear minutes.
 
 ## Rules that must always hold

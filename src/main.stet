@@ -78,20 +78,19 @@ fn read_outing(options: Options) -> Outing {
   }
 
   place = Place { latitude: options.latitude, longitude: options.longitude }
-  var tonight = night.of(options.date, place, clocks, options.twilight)
-  tonight.keep_hours(options.from, options.until, clocks) catch _ {
-    fail Refusal {
-      message: "--from and --until leave no time, in a night that runs from midday to midday",
-    }
-  }
-
-  Outing {
+  var outing = Outing {
     date: options.date,
-    night: tonight,
+    night: night.of(options.date, place, clocks, options.twilight),
     clocks,
     spots: read_spots(options.sketches),
     stars: targets,
   }
+
+  outing.night.keep_hours(options.from, options.until, outing.clocks) catch _ {
+    fail Refusal { message: "--from and --until leave no time, {outing.extent()}" }
+  }
+
+  outing
 }
 
 fn main() -> u8 {

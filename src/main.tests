@@ -170,7 +170,8 @@ test "a night that never gets dark says so" with scenarios {
     expect run_command("{greenwich} --date 2027-06-21 --twilight astronomical field")
       == CommandResult {
         stdout: "Night of 2027-06-21 at 51.48°N 0.00°E, with times in Europe/London\n"
-          + "The sky isn't dark enough at any of the hours asked for.\n",
+          + "The sky isn't dark enough at any of the hours asked for, "
+          + "in a night that runs from 13:00 to 12:59.\n",
       }
   })
 }

@@ -25,7 +25,7 @@ pub fn write(outing: Outing) -> Text {
   heading = "Night of {outing.date} at {describe_place(outing)}, "
     + "with times in {outing.clocks.name() else "UTC"}\n"
   if watched.is_empty() {
-    return heading + "The sky isn't dark enough at any of the hours asked for.\n"
+    return heading + "The sky isn't dark enough at any of the hours asked for, {outing.extent()}.\n"
   }
 
   hours = watched.map(period => outing.span(period)).join(" and ")
@@ -140,6 +140,11 @@ fn ending(mask: Mask, track: Track, period: Period) -> Text {
 }
 
 fn length(minutes: Int) -> Text { "{minutes / 60}h{(minutes % 60).zero_pad(2)}m" }
+
+// The Sun's noon can be hours from the clocks', so this shows how --from and --until were read.
+pub fn Outing.extent(self) -> Text {
+  "in a night that runs from {@clock(0)} to {@clock(@night.is_watched.size - 1)}"
+}
 
 fn Outing.span(self, period: Period) -> Text { "{@clock(period.first)}-{@clock(period.last)}" }
 

@@ -206,8 +206,9 @@ fn World.check_hours(self, line: Str) -> List<Span> {
   if line.strip_prefix("Watching in the dark: ") is some(spans) {
     watched = spans.split_text(" and ").map(span => @read_span(span))
   } else {
-    expect line == "The sky isn't dark enough at any of the hours asked for, "
-      + "in a night that runs from {@clock[0]} to {@clock[1439]}."
+    expect line
+      == "The sky isn't dark enough at any of the hours asked for, "
+        + "in a night that runs from {@clock[0]} to {@clock[1439]}."
   }
 
   var club = (0, 1439)
