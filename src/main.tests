@@ -118,6 +118,14 @@ test "times say which clock they're on when the clocks change" with scenarios {
   })
 }
 
+test "times give their offset if both clocks have the same name" with scenarios {
+  with_tool(() => {
+    moscow = "--stars stars --lat 55.75 --lon 37.6 --zone Europe/Moscow --date 2014-10-25"
+    expect run_command("{moscow} --from 01:45 --until 01:15 field").stdout.lines()[1]
+      == "Watching in the dark: 01:45 +0400-01:15 +0300"
+  })
+}
+
 test "the club's hours narrow the night, but never reach into daylight" with scenarios {
   (options, hours) = each(
     ("--date 2027-01-08 --from 22:00 --until 01:30", "22:00-01:30"),
