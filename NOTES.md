@@ -30,9 +30,11 @@
 
 - A night runs from the Sun's mean noon to the next, so even a polar night lasts only 24 hours.
   `--from` and `--until` are times within that span, and both minutes are included.
-- On a night when the clocks change, each time has its zone's abbreviation. If a time is shown twice,
-  `--from` means the first and `--until` the second. If it's never shown, `--from` means the next
-  time that is, and `--until` the one before. Hours with no minute in them are refused.
+- On a night when the clocks change, each time has its zone's abbreviation, or its offset if the
+  abbreviation stays the same.
+- If a time is shown twice, `--from` means the first and `--until` the second. If it's never shown,
+  `--from` means the next time that is, and `--until` the one before. Hours with no minute in them
+  are refused.
 - If spots tie for clear minutes, the one with the longest unbroken period wins, and then the one
   that was given first. Of a spot's equally long periods, the earliest is shown.
 - A cell is in glare if its middle is within the radius of the middle of a lamp's cell, measured

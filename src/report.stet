@@ -152,6 +152,13 @@ fn Outing.span(self, period: Period) -> Text { "{@clock(period.first)}-{@clock(p
 fn Outing.clock(self, minute: Int) -> Text {
   at_start = @clocks.offset_at(@night.start)
   at_end = @clocks.offset_at(@night.moment(@night.is_watched.size))
-  pattern = if at_start.seconds == at_end.seconds { "%H:%M" } else { "%H:%M %Z" }
+  pattern = if at_start.seconds == at_end.seconds {
+    "%H:%M"
+  } else if at_start.name == at_end.name {
+    "%H:%M %z"
+  } else {
+    "%H:%M %Z"
+  }
+
   @clocks.format(pattern, @night.moment(minute))
 }
