@@ -47,3 +47,17 @@ awk 'BEGIN {
 }' > fine.txt
 plan --stars "$examples/stars.csv" fine.txt > out
 expect_text out 'Polaris     fine.txt   13h09m  17:33-06:41'
+
+# A lit street, 5° high and all the way round, in cells of a tenth of a degree.
+awk 'BEGIN {
+  print "glare: 45"
+  for (row = 50; row >= 0; row--) {
+    printf "%2s |", row % 10 ? "" : row / 10
+    for (c = 0; c < 3600; c++) printf "%s", row < 50 ? "*" : " "
+    print "|"
+  }
+  printf "    %-1800s%s\n", "N", "S"
+}' > street.txt
+timeout 30 "$PROGRAM" --lat 51.48 --lon -0.1 --date 2027-01-08 --stars "$examples/stars.csv" \
+  street.txt > out || { echo "the lit street took too long, or failed"; exit 1; }
+expect_text out 'Polaris     street.txt   13h09m  17:33-06:41'
