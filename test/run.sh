@@ -6,6 +6,12 @@ examples=$(dirname "$0")/../examples
 
 plan() { "$PROGRAM" --lat 51.48 --lon -0.1 --date 2027-01-08 --zone Europe/London "$@"; }
 
+# For a sketch that takes about a second.
+quick_plan() {
+  timeout 30 "$PROGRAM" --lat 51.48 --lon -0.1 --date 2027-01-08 --stars "$examples/stars.csv" \
+    "$1" > out || { echo "$1 took too long, or failed"; exit 1; }
+}
+
 expect_text() {
   grep -qF -- "$2" "$1" || { echo "expected '$2' in $1, but got: $(head -n 60 "$1")"; exit 1; }
 }
@@ -58,6 +64,21 @@ awk 'BEGIN {
   }
   printf "    %-1800s%s\n", "N", "S"
 }' > street.txt
-timeout 30 "$PROGRAM" --lat 51.48 --lon -0.1 --date 2027-01-08 --stars "$examples/stars.csv" \
-  street.txt > out || { echo "the lit street took too long, or failed"; exit 1; }
+quick_plan street.txt
 expect_text out 'Polaris     street.txt   13h09m  17:33-06:41'
+
+# As many lamps as a row can hold, each with the widest glare. Any work for each pair of columns
+# would take hours.
+awk 'BEGIN {
+  print "glare: 180"
+  for (row = 1; row >= 0; row--) {
+    printf "%2s |", row * 45
+    for (c = 0; c < 1296000; c++) printf "%s", row ? " " : "*"
+    print "|"
+  }
+  printf "    N"
+  for (c = 1; c < 648000; c++) printf " "
+  print "S"
+}' > ring.txt
+quick_plan ring.txt
+expect_text out 'Polaris     none        -  hidden at every spot'
