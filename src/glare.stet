@@ -57,13 +57,24 @@ fn find_dazzled(mask: Mask, radius: Radius) -> List<List<Bool>> {
 
     for row in 0..mask.rows.size {
       reach = reach_in_columns(mask, lamp_row, row, radius) else continue
-      for lamp in lamps {
-        for column in lamp - reach..=lamp + reach { dazzled[row][column.floor_mod(count)] = true }
-      }
+      dazzle(edit dazzled[row], lamps, reach)
     }
   }
 
   dazzled
+}
+
+// Marks `reach` columns on each side of the lamps, which are in order. Each lamp goes on from where
+// the one before stopped, so that a crowd of them takes no longer than the row is wide.
+fn dazzle(edit row: List<Bool>, lamps: [Int], reach: Int) {
+  var next = -reach
+  for lamp in lamps {
+    for column in max(next, lamp - reach)..lamp + reach + 1 {
+      row[column.floor_mod(row.size)] = true
+    }
+
+    next = lamp + reach + 1
+  }
 }
 
 fn lamp_columns(cells: [Cell]) -> List<Int> {
