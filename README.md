@@ -101,8 +101,9 @@ it's accepted:
   column once, across the panorama's edges too.
 - The rows are evenly spaced, agree with every written height, and go up to the zenith. Above the
   sketch, they have the top row's walls and branches, and are otherwise open.
-- Glare only ever changes open sky, and there's none without a lamp. How far it reaches is only
-  tested.
+- Glare only ever changes open sky, and there's none without a lamp. No cell in a lamp's reach is
+  left open, on either side of the panorama's edges. Working out that reach for each row, and that
+  the glare goes no further, are only tested.
 
 **From a mask to the plan,** given a star's direction at each watched minute:
 
@@ -140,4 +141,5 @@ Every bearing and altitude is in range. If one of those failed, the command woul
   the club's hours. It checks each minute of the list, that the recommendation follows from the
   list, and that each cell of each picture agrees with the list and the sketch. A minute when the
   star or the Sun is as near an edge as those formulas differ may go either way.
-- **Large input,** by test/run.sh: 9,000 stars, and a sketch of 3,600 by 900 cells.
+- **Large input,** by test/run.sh: 9,000 stars, a sketch of 3,600 by 900 cells, and rows that are
+  full of lamps.

@@ -31,12 +31,48 @@ pub fn spread(edit mask: Mask, radius: Radius) {
   claim every row in 0..mask.rows.size { is_row_kept(mask.rows[row], (old mask).rows[row]) }
   claim has_lamp(old mask) or mask == old mask
 
+  // Nothing in any lamp's reach is left open, even across the panorama's edges.
+  claim every lamp_row, band in (old mask).rows {
+    every lamp, cell in band.cells {
+      every row in 0..mask.rows.size {
+        if cell is some(:lamp)
+            and reach_in_columns(old mask, lamp_row, row, radius) is some(reach) {
+          every column in lamp - reach..lamp + reach + 1 {
+            mask.rows[row].cells[column.floor_mod(mask.columns.count)] is not none
+          }
+        }
+      }
+    }
+  }
+
   dazzled = find_dazzled(mask, radius)
   for row in 0..mask.rows.size {
-    for column in 0..mask.columns.count {
-      if dazzled[row][column] and mask.rows[row].cells[column] is none {
-        mask.rows[row].cells[column] = some(:glare)
-      }
+    invariant every done in 0..row { is_covered(mask.rows[done].cells, dazzled[done]) }
+
+    cover(edit mask.rows[row].cells, dazzled[row])
+  }
+}
+
+spec fn is_covered(cells: [Cell], dazzled: [Bool]) -> Bool {
+  cells.size <= dazzled.size and every column, cell in cells {
+    if dazzled[column] { cell is not none }
+  }
+}
+
+fn cover(edit cells: [Cell], dazzled: [Bool]) {
+  require cells.size == dazzled.size
+  claim is_covered(cells, dazzled)
+
+  for column in 0..cells.size {
+    if dazzled[column] and cells[column] is none { cells[column] = some(:glare) }
+  }
+}
+
+// Whether each lamp among `cells` has dazzled `reach` columns on each side of its own.
+spec fn is_lit(dazzled: [Bool], cells: [Cell], reach: Int?) -> Bool {
+  dazzled.size == cells.size and every lamp, cell in cells {
+    if cell is some(:lamp) and reach is some(columns) {
+      every column in lamp - columns..lamp + columns + 1 { dazzled[column.floor_mod(cells.size)] }
     }
   }
 }
@@ -46,16 +82,34 @@ fn find_dazzled(mask: Mask, radius: Radius) -> List<List<Bool>> {
     every is_dazzled in row { not is_dazzled }
   }
 
+  claim result.size == mask.rows.size
+  claim every row, dazzled in result {
+    every lamp_row, band in mask.rows {
+      is_lit(dazzled, band.cells, reach_in_columns(mask, lamp_row, row, radius))
+    }
+  }
+
   count = mask.columns.count
   var dazzled = List.filled(mask.rows.size, List.filled(count, false))
   for lamp_row in 0..mask.rows.size {
     // Until a lamp is found, nothing is dazzled.
     invariant has_lamp(mask) or dazzled == List.filled(mask.rows.size, List.filled(count, false))
+    invariant every row, lit in dazzled {
+      lit.size == count and every done in 0..lamp_row {
+        is_lit(lit, mask.rows[done].cells, reach_in_columns(mask, done, row, radius))
+      }
+    }
 
     lamps = lamp_columns(mask.rows[lamp_row].cells)
     if lamps.is_empty() { continue }
 
     for row in 0..mask.rows.size {
+      invariant every other, lit in dazzled {
+        lit.size == count and every done in 0..if other < row { lamp_row + 1 } else { lamp_row } {
+          is_lit(lit, mask.rows[done].cells, reach_in_columns(mask, done, other, radius))
+        }
+      }
+
       reach = reach_in_columns(mask, lamp_row, row, radius) else continue
       dazzle(edit dazzled[row], lamps, reach)
     }
@@ -67,8 +121,24 @@ fn find_dazzled(mask: Mask, radius: Radius) -> List<List<Bool>> {
 // Marks `reach` columns on each side of the lamps, which are in order. Each lamp goes on from where
 // the one before stopped, so that a crowd of them takes no longer than the row is wide.
 fn dazzle(edit row: List<Bool>, lamps: [Int], reach: Int) {
+  proved require lamps.is_sorted() and every lamp in lamps { 0 <= lamp < row.size }
+
+  claim row.size == old row.size
+  claim every column, was_dazzled in old row {
+    if was_dazzled { row[column] }
+  }
+
+  claim every lamp in lamps {
+    every column in lamp - reach..lamp + reach + 1 { row[column.floor_mod(row.size)] }
+  }
+
   var next = -reach
-  for lamp in lamps {
+  for done, lamp in lamps {
+    invariant next == if done == 0 { -reach } else { lamps[done - 1] + reach + 1 }
+    invariant every earlier in lamps[..done] {
+      every column in earlier - reach..earlier + reach + 1 { row[column.floor_mod(row.size)] }
+    }
+
     for column in max(next, lamp - reach)..lamp + reach + 1 {
       row[column.floor_mod(row.size)] = true
     }
@@ -78,7 +148,11 @@ fn dazzle(edit row: List<Bool>, lamps: [Int], reach: Int) {
 }
 
 fn lamp_columns(cells: [Cell]) -> List<Int> {
-  claim result.is_empty() or any cell in cells { cell is some(:lamp) }
+  claim result.is_sorted()
+  claim every column in result { 0 <= column < cells.size and cells[column] is some(:lamp) }
+  claim every column, cell in cells {
+    if cell is some(:lamp) { result.has(column) }
+  }
 
   var columns = List<Int>()
   for column, cell in cells {
