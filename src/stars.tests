@@ -53,6 +53,10 @@ test "an angle that's ambiguous or out of range is refused" {
   ) is none
 }
 
+test "minutes of arc with no unit before them aren't taken for minutes of time" {
+  expect parse_right_ascension("10 41′ 05\u{2033}") is none
+}
+
 test "a declination past a pole, or that isn't one, is refused" {
   expect parse_declination(
     each("90:00:00.1", "90:00:01", "-91", "4h", "--4", "-+4", "nan", "1e1", "1.2.3", ".")
