@@ -57,6 +57,20 @@ test "minutes of arc with no unit before them aren't taken for minutes of time" 
   expect parse_right_ascension("10 41′ 05\u{2033}") is none
 }
 
+test "a right ascension is in the unit that it names, or in hours if no mark suggests degrees" {
+  (whole, minutes, seconds) =
+    (each("h", "d", "°", ":", " "), each("m", "'", "′", ":", " "), each("s", "\"", "\u{2033}", ""))
+
+  suggests_degrees = minutes is "'" | "′" or seconds is "\"" | "\u{2033}"
+  expected: F64? = match whole {
+    "d" | "°" => 10.5
+    "h" => 157.5
+    else => if suggests_degrees { none } else { 157.5 }
+  }
+
+  expect parse_right_ascension("10{whole}30{minutes}00{seconds}") == expected
+}
+
 test "a declination past a pole, or that isn't one, is refused" {
   expect parse_declination(
     each("90:00:00.1", "90:00:01", "-91", "4h", "--4", "-+4", "nan", "1e1", "1.2.3", ".")
