@@ -41,7 +41,8 @@
   across the sky. Nothing shields a cell from glare.
 - A track is drawn for the watched minutes when the star is above the horizon. Tracks that would
   share a cell go on separate copies of the panorama, which is always drawn up to the zenith.
-- A right ascension that's a bare number is refused, since it could be hours or degrees.
+- A right ascension that's a bare number is refused, since it could be hours or degrees. So is one
+  with no unit and a mark for minutes or seconds of arc, as in `10 41′`.
 - Sketches and star lists have to be UTF-8.
 - Two stars, or two spots, can't have the same name.
 - A date has to be in the years 1 to 9998, and a cell has to be at least an arcsecond wide and high.

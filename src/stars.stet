@@ -66,7 +66,7 @@ fn cell(reader: csv.Reader, column: Str) -> Text {
 fn parse_right_ascension(text: Str) -> F64? {
   angle = try parse_angle(text)
   degrees = match angle.unit {
-    :hours | :unnamed_with_minutes => angle.value * 15.0
+    :hours | :unnamed_like_time => angle.value * 15.0
     :degrees => angle.value
     :unnamed => return none
   }
@@ -82,7 +82,9 @@ fn parse_declination(text: Str) -> F64? {
   if southern is none { angle.value } else { -angle.value }
 }
 
-type Unit = hours | degrees | unnamed | unnamed_with_minutes
+// An angle with no unit is like a time if it has minutes, and no mark for minutes or seconds of
+// arc.
+type Unit = hours | degrees | unnamed | unnamed_like_time
 data Angle { value: F64, unit: Unit }
 
 // What may follow the whole units, the minutes and the seconds.
@@ -108,7 +110,10 @@ fn parse_angle(text: Str) -> Angle? {
     rest = rest[mark.size..].trim_start()
     if mark == "h" { angle.unit = :hours }
     if mark == "d" or mark == "°" { angle.unit = :degrees }
-    if part > 0 and angle.unit == :unnamed { angle.unit = :unnamed_with_minutes }
+    if part == 1 and angle.unit == :unnamed { angle.unit = :unnamed_like_time }
+    if angle.unit == :unnamed_like_time and mark is "'" | "′" | "\"" | "\u{2033}" {
+      angle.unit = :unnamed
+    }
 
     if rest.is_empty() and mark != ":" { return angle }
     if digits.has('.') { return none }  // Only the last number can have a fraction.
