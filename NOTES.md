@@ -44,5 +44,6 @@
 - A right ascension that's a bare number is refused, since it could be hours or degrees. So is one
   with no unit and a mark for minutes or seconds of arc, as in `10 41′`.
 - Sketches and star lists have to be UTF-8.
-- Two stars, or two spots, can't have the same name.
+- Two stars, or two spots, can't have the same name. Capitals count, as in e Car and E Car, but
+  spaces at the ends and the way that an accent was typed don't.
 - A date has to be in the years 1 to 9998, and a cell has to be at least an arcsecond wide and high.

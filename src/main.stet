@@ -4,6 +4,7 @@ import io
 import system
 import time
 import tzdata
+import unicode
 import ./mistake { Mistake }
 import ./night { Twilight }
 import ./report { Outing }
@@ -59,7 +60,7 @@ fn read_spots(files: [cli.File]) -> List<Sketch> {
       fail Refusal { message: mistake.describe(file.text()) }
     }
 
-    if spots.any(other => other.name == spot.name) {
+    if spots.any(other => unicode.nfc(other.name) == unicode.nfc(spot.name)) {
       fail Refusal { message: "{file.text()}: there's already a spot called '{spot.name}'" }
     }
 

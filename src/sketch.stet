@@ -1,4 +1,5 @@
 // Turns the text of a panorama into a mask. README.md describes the format.
+import unicode
 import ./angles { Altitude }
 import ./axes { Height, Label }
 import ./glare
@@ -164,7 +165,7 @@ fn Draft.add(edit self, text: Str, line: Int) {
   }
 
   if @rows.is_empty() and content.cut(':') is (key, some(value)) and not key.has('|') {
-    @set(key.trim(), value.trim(), line)
+    @set(key.trim(), unicode.trim(value), line)
   } else if text.has('|') {
     @add_row(read_row(text, line))
   } else if content.bytes.all(byte => byte is '+' | '-') {

@@ -1,5 +1,6 @@
 // Reads the list of targets, which is a CSV file with the columns name, ra and dec.
 import csv
+import unicode
 import ./mistake { Mistake }
 import ./sky { Equatorial }
 
@@ -25,11 +26,10 @@ fn read_rows(text: Str) -> List<Star> {
   var stars = List<Star>(), names = Set<Text>()
   while reader.next() {
     star = read_star(reader)
-    if names.has(star.name) {
+    if not names.add(unicode.nfc(star.name)) {
       fail Mistake { line: reader.line, message: "'{star.name}' is listed twice" }
     }
 
-    names.add(star.name)
     stars.push(star)
   }
 
@@ -59,7 +59,7 @@ fn read_star(reader: csv.Reader) -> Star {
 }
 
 fn cell(reader: csv.Reader, column: Str) -> Text {
-  (reader.get(column) else panic("the header has that column")).trim()
+  unicode.trim(reader.get(column) else panic("the header has that column"))
 }
 
 // Returns degrees. A bare number is refused, since catalogs use both hours and degrees for it.
