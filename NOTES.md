@@ -5,7 +5,18 @@
 - **What is above a sketch that stops short of 90°?** The spec doesn't say. Walls and branches that
   touch the top row are taken to go on up to the zenith, and the rest is open. That may miss a view,
   but it doesn't promise one through a house.
-- **How far does a lamp glare?** Taken to be 10° around it, unless the sketch says otherwise.
+- **How far does a lamp glare?** Taken to be 10° around it, unless the sketch says otherwise, and
+  measured between the middles of cells. So with cells of 15°, the default dazzles none below 45°, and
+  a star 8° from the lamp can be listed. The alternative is to block each cell that the glare touches.
+- **Should refraction count?** It doesn't. A star looks 0.5° higher at the horizon and 0.1° at 10°, so
+  one that's rising under a low overhang can be listed for a minute or more after it looks hidden. The
+  alternative is to use its apparent height, which would also list it before it has truly risen.
+- **Which years matter?** 1 to 9998 are accepted, but the stars' own motions are left out, which for
+  Arcturus is 0.1° by 1800 or 2200, and 5° by 9998. The alternative is to refuse distant years.
+- **Should a sketch have to repeat its first bearing?** It doesn't. With bearings that stop part of
+  the way round and are rounded to a column, a doubled or missing column can't be noticed.
+- **What does a row marked 90 cover?** Only the zenith, since a height is a row's lower edge. So a
+  roof that's drawn in that row alone hides next to nothing. The alternative is to refuse it.
 - **When is it night?** Taken to be while the Sun is more than 12° below the horizon, unless the
   command line chooses another twilight.
 - **What does an hour around midday mean?** `--from` and `--until` are taken to be between the Sun's

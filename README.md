@@ -43,7 +43,8 @@ are hidden. The recommended spot has the most clear minutes.
 | `--twilight` | `civil`, `nautical` (the default) or `astronomical`: the Sun has to be 6°, 12° or 18° down. |
 | `--from`, `--until` | When the club is out, as in `--from 21:00 --until 01:30`. A night runs from the Sun's noon to the next, which may not be 12:00. |
 
-It exits with 0 after a plan, 2 for a mistake in an option or a file, and 3 if output was lost.
+It exits with 0 after a plan, 2 for a mistake in an option or a file, and 3 if output was lost. If
+its reader goes away, as with `| head`, it ends quietly with 141.
 
 ## A sketch
 
@@ -64,7 +65,8 @@ It exits with 0 after a plan, 2 for a mistake in an option or a file, and 3 if o
   house in: the inside of an outline is open sky, like the space beneath an overhang.
 - **Heights** are whole degrees, and give a row's lower edge. The bottom row is 0, the rows are
   evenly spaced, and at least one other needs a height. Walls and branches that touch the top row
-  are taken to go on to the zenith, so leave an empty row above those that don't.
+  are taken to go on to the zenith, so leave an empty row above those that don't. A row marked 90
+  is just the zenith itself.
 - **Bearings** are compass points or whole degrees from true north. Each starts under the column
   whose middle it names, and at least two are needed. The columns go once around, clockwise, from
   wherever you like. If you repeat the first bearing, one turn is the distance between the two.
