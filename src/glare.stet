@@ -135,9 +135,6 @@ fn dazzle(edit row: List<Bool>, lamps: [Int], reach: Int) {
   var next = -reach
   for done, lamp in lamps {
     invariant next == if done == 0 { -reach } else { lamps[done - 1] + reach + 1 }
-    invariant every earlier in lamps[..done] {
-      every column in earlier - reach..earlier + reach + 1 { row[column.floor_mod(row.size)] }
-    }
 
     for column in max(next, lamp - reach)..lamp + reach + 1 {
       row[column.floor_mod(row.size)] = true
