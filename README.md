@@ -103,9 +103,9 @@ it's accepted:
   column once, across the panorama's edges too.
 - The rows are evenly spaced, agree with every written height, and go up to the zenith. Above the
   sketch, they have the top row's walls and branches, and are otherwise open.
-- Glare only ever changes open sky, and there's none without a lamp. No cell in a lamp's reach is
-  left open, on either side of the panorama's edges. Working out that reach for each row, and that
-  the glare goes no further, are only tested.
+- Glare only ever changes open sky, and there's none without a lamp. Spreading it leaves no cell in
+  a lamp's reach open, on either side of the panorama's edges. That it's spread with the sketch's
+  radius, how many columns that reaches in each row, and that it goes no further, are only tested.
 
 **From a mask to the plan,** given a star's direction at each watched minute:
 

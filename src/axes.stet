@@ -46,6 +46,11 @@ pub spec fn follows_labels(columns: Columns, labels: [Label], width: Int) -> Boo
     and closes_circle(columns.count, labels, width)
     and columns.middle(labels[0].column) == labels[0].bearing
     and every label in labels { names_its_column(label, columns) }
+    // If the bearings say exactly how wide a column is, a spare or a missing one never changes
+    // that.
+    and every count: Int {
+      if is_spaced_for(labels, count) { columns.count == count }
+    }
 }
 
 // Whether the label's bearing is in the column above it, or within an arcsecond of that.
@@ -79,13 +84,6 @@ spec fn is_spaced_for(labels: [Label], count: Int) -> Bool {
 // there, and the result has fewer columns than the `width` that was drawn.
 pub fn fit_columns(labels: [Label], width: Int, line: Int) -> Columns {
   claim if succeeds { follows_labels(result, labels, width) }
-
-  // If the bearings say exactly how wide a column is, a spare or a missing one never changes that.
-  claim if succeeds {
-    every count: Int {
-      if is_spaced_for(labels, count) { result.count == count }
-    }
-  }
 
   [first, _, ..] = labels else fail Mistake { line, message: "at least two bearings are needed" }
 

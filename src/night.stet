@@ -89,6 +89,7 @@ pub fn Night.keep_hours(edit self, from: time.TimeOfDay?, until: time.TimeOfDay?
   last = until.map(clock => last_showing(shown, second_of_day(clock))) else shown.size
   if first > last { fail EmptyHours {} }
 
+  // `first` and `last` are the showings that the claims ask for, for every minute between them.
   prove if from is some(clock) and @shows(clocks, clock, 0, shown.size) {
     first < shown.size and time_shown(clocks, @moment(first)) == second_of_day(clock)
   }
