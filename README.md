@@ -72,7 +72,9 @@ its reader goes away, as with `| head`, it ends quietly with 141.
   wherever you like. If you repeat the first bearing, one turn is the distance between the two.
   Any columns left over at the right are an overlap: they have to match the first ones, and count
   once. If you don't repeat it, one turn is the picture's width, and the sketch is refused if the
-  bearings are spaced exactly for another. It's safest to repeat it.
+  bearings are spaced exactly for another. It's safest to repeat it. Without that, if the bearings
+  stop part of the way round and are rounded to a column, a doubled or missing column can go
+  unnoticed. What's drawn is then put at the wrong bearings, and a hidden star can be listed.
 - **Settings** are optional. `spot` is a name, which is otherwise the file's. `glare` is how many
   degrees around a lamp are too bright, which is otherwise 10. The ruled line is optional too.
 
