@@ -219,16 +219,17 @@ test "a bad option or file is refused, and no plan is printed" with scenarios {
 }
 
 test "two names that are printed alike are the same name" with scenarios {
-  twin = each("Caf\u{e9}\u{a0}", "Cafe\u{301}")
+  first = each("Caf\u{e9}", "Caf\u{e9}\u{a0}", "Cafe\u{301}")
+  second = each("Caf\u{e9}", "Caf\u{e9}\u{a0}", "Cafe\u{301}")
   with_tool(() => {
     tonight = "{greenwich} --date 2027-01-08"
-    write_file("field", open_field.replace("Field", "Caf\u{e9}"))
-    write_file("yard", yard.replace("Yard", twin))
+    write_file("field", open_field.replace("Field", first))
+    write_file("yard", yard.replace("Yard", second))
     expect refusal("{tonight} field yard").starts_with("horizon: yard: there's already a spot")
     write_file("field", open_field.replace("Field", "\u{a0}"))
     expect refusal("{tonight} field") == "horizon: field:1: the spot's name is missing\n"
 
-    write_file("stars", "name,ra,dec\nCaf\u{e9},1h,1\n{twin},2h,2")
+    write_file("stars", "name,ra,dec\n{first},1h,1\n{second},2h,2")
     expect refusal("{tonight} yard").ends_with("is listed twice\n")
     write_file("stars", "name,ra,dec\n\u{a0},1h,1")
     expect refusal("{tonight} yard") == "horizon: stars:2: the star's name is missing\n"
