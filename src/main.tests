@@ -218,6 +218,40 @@ test "a bad option or file is refused, and no plan is printed" with scenarios {
   })
 }
 
+test "a second star list is refused, and doesn't replace the first" with scenarios {
+  with_tool(() => {
+    write_file("summer", "name,ra,dec\nVega,18:36:56.3,+38:47:01\n")
+    expect refusal("{greenwich} --stars summer --date 2027-01-08 yard")
+      .contains("--stars was given twice")
+  })
+}
+
+// The options come from the help, so one that's added later has to be tried here too.
+test "any option that's given twice is refused by name, even with the same value" with scenarios {
+  options: List<(Text, Text)> = [
+    ("--stars", "stars"),
+    ("--lat", "51.48"),
+    ("--lon", "-0.1"),
+    ("--date", "2027-01-08"),
+    ("--zone", "UTC"),
+    ("--twilight", "nautical"),
+    ("--from", "20:00"),
+    ("--until", "03:00"),
+  ]
+
+  with_tool(() => {
+    help = run_command("--help").stdout.lines().filter(line => line.starts_with("  --"))
+    expect help.map(line => Text(line.trim().cut(' ').0)) == options.map(option => option.0)
+
+    once = options.map(((name, value)) => "{name} {value}").join(" ") + " yard"
+    expect run_command(once).exit_code == 0
+    for (name, value) in options {
+      expect refusal("{name} {value} {once}").contains("{name} was given twice")
+      expect refusal("{once} {name}={value}").contains("{name} was given twice")
+    }
+  })
+}
+
 test "two names that are printed alike are the same name" with scenarios {
   first = each("Caf\u{e9}", "Caf\u{e9}\u{a0}", "Cafe\u{301}")
   second = each("Caf\u{e9}", "Caf\u{e9}\u{a0}", "Cafe\u{301}")
