@@ -38,6 +38,7 @@
   share a cell go on separate copies of the panorama, which is always drawn up to the zenith.
 - A right ascension that's a bare number is refused, since it could be hours or degrees. So is one
   with no unit and a mark for minutes or seconds of arc, as in `10 41′`.
+- An option that's given twice is refused by name, even with the same value.
 - Sketches and star lists have to be UTF-8.
 - Two stars, or two spots, can't have the same name. Capitals count, as in e Car and E Car, but
   spaces at the ends and the way that an accent was typed don't.

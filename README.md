@@ -43,6 +43,8 @@ are hidden. The recommended spot has the most clear minutes.
 | `--twilight` | `civil`, `nautical` (the default) or `astronomical`: the Sun has to be 6°, 12° or 18° down. |
 | `--from`, `--until` | When the club is out, as in `--from 21:00 --until 01:30`. A night runs from the Sun's noon to the next, which may not be 12:00. |
 
+An option that's given twice is refused, so put all your stars in one list.
+
 It exits with 0 after a plan, 2 for a mistake in an option or a file, and 3 if output was lost. If
 its reader goes away, as with `| head`, it ends quietly with 141.
 

@@ -95,7 +95,7 @@ fn read_outing(options: Options) -> Outing {
 }
 
 fn main() -> u8 {
-  options = cli.read<Options>("horizon") catch e { return cli.report(e) }
+  options = cli.read<Options>("horizon", reject_repeats: true) catch e { return cli.report(e) }
   outing = read_outing(options) catch refusal {
     return io.report(2, "horizon: {system.unquoted_line(refusal.message)}")
   }

@@ -28,6 +28,13 @@ fn refusal(arguments: Str) -> Text {
   result.stderr
 }
 
+// Changes one option of a good command line.
+fn refusal_with(option: Str, value: Str) -> Text {
+  (before, some(rest)) = "{greenwich} --date 2027-01-08 yard".cut_text("{option} ")
+    else panic("the command line has that option")
+  refusal("{before}{option} {value}{rest[rest.find_or_end(' ')..]}")
+}
+
 // By hand: Sirius is due south at 23:33 and 22° high, and is up for 4h30m on each side of that.
 test "each star's periods are listed for each spot" with scenarios {
   with_tool(() => {
@@ -203,17 +210,17 @@ test "a bad option or file is refused, and no plan is printed" with scenarios {
     expect refusal("{tonight} field torn") == "horizon: torn:3: a row has to end with a |\n"
     expect refusal("{tonight} missing") == "horizon: missing: no such file or folder\n"
     expect refusal("{tonight} yard yard") == "horizon: yard: there's already a spot called 'Yard'\n"
-    expect refusal("{tonight} --stars yard yard").starts_with("horizon: yard:1: the first line")
-    expect refusal("{tonight} --zone Mars yard").contains("'Mars' isn't a time zone")
-    expect refusal("{tonight} --lat 90.1 yard").contains("--lat: has to be from -90 to 90")
-    expect refusal("{tonight} --lon -181 yard").contains("--lon: has to be from -180 to 180")
-    expect refusal("{tonight} --lon nan yard").contains("--lon")
-    expect refusal("{tonight} --date 2027-02-29 yard").contains("--date")
+    expect refusal_with("--stars", "yard").starts_with("horizon: yard:1: the first line")
+    expect refusal_with("--zone", "Mars").contains("'Mars' isn't a time zone")
+    expect refusal_with("--lat", "90.1").contains("--lat: has to be from -90 to 90")
+    expect refusal_with("--lon", "-181").contains("--lon: has to be from -180 to 180")
+    expect refusal_with("--lon", "nan").contains("--lon")
+    expect refusal_with("--date", "2027-02-29").contains("--date must be a date")
     expect refusal("{tonight} --from 01:00 --until 23:00 yard").contains("leave no time")
     skipped_hour = "--date 2027-03-27 --from 01:15 --until 01:45"
     expect refusal("{greenwich} {skipped_hour} yard").contains("leave no time")
-    expect refusal("{tonight} --date 9999-12-31 yard").contains("--date: has to be in the years")
-    expect refusal("{tonight} --date 0000-12-31 yard").contains("--date: has to be in the years")
+    expect refusal_with("--date", "9999-12-31").contains("--date: has to be in the years")
+    expect refusal_with("--date", "0000-12-31").contains("--date: has to be in the years")
     expect refusal(tonight).contains("SKETCH")
   })
 }
