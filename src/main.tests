@@ -225,6 +225,19 @@ test "a bad option or file is refused, and no plan is printed" with scenarios {
   })
 }
 
+test "a date is accepted from 1800 to 2200, and any other is refused with those years"
+    with scenarios {
+  with_tool(() => {
+    for date in ["1800-01-01", "2200-12-31"] {
+      expect run_command("{greenwich} --date {date} yard").stdout.starts_with("Night of {date} ")
+    }
+
+    for date in ["2201-01-01", "1799-12-31", "9998-01-08", "0001-01-08"] {
+      expect refusal_with("--date", date).contains("--date: has to be in the years 1800 to 2200")
+    }
+  })
+}
+
 test "a second star list is refused, and doesn't replace the first" with scenarios {
   with_tool(() => {
     write_file("summer", "name,ra,dec\nVega,18:36:56.3,+38:47:01\n")
