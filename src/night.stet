@@ -18,8 +18,12 @@ const seconds_per_day = minutes_per_day * 60
 // `is_watched` says for each minute after `start` whether anyone is looking for stars.
 pub data Night { place: Place, start: Moment, is_watched: List<Bool> }
 
+// The tracks are only checked for these years. They leave out the stars' own motions, which add up
+// to degrees in distant ones.
+pub type Evening = time.Date where 1800 <= it.year <= 2200, "has to be in the years 1800 to 2200"
+
 // The night that begins on the evening of `date`.
-pub fn of(date: time.Date, place: Place, clocks: Zone, twilight: Twilight) -> Night {
+pub fn of(date: Evening, place: Place, clocks: Zone, twilight: Twilight) -> Night {
   start = solar_noon(date, place, clocks)
   is_watched = List.filled_by(minutes_per_day, minute => {
     moment = start + 1m * minute

@@ -60,8 +60,8 @@ test "the dark and the stars are the almanac's, anywhere from 1800 to 2200" (see
   (ra, dec) = (360.0 * rng.float(), 180.0 * rng.float() - 90.0)
   (twilight, depth) =
     [(Twilight.civil, 6.0), (:nautical, 12.0), (:astronomical, 18.0)][rng.below(3)]
-  date = time.Date { year: 1800, month: 1, day: 1 }.plus_days(rng.below(146_097))
-    else panic("it's before 2200")
+  date = time.Date { year: 1800, month: 1, day: 1 }.plus_days(rng.below(146_462))
+    else panic("it's before 2201")
 
   night = of(date, Place { latitude, longitude }, Zone.new_utc(), twilight)
   observer = Observer { latitude, longitude }
