@@ -42,4 +42,5 @@
 - Sketches and star lists have to be UTF-8.
 - Two stars, or two spots, can't have the same name. Capitals count, as in e Car and E Car, but
   spaces at the ends and the way that an accent was typed don't.
-- A date has to be in the years 1 to 9998, and a cell has to be at least an arcsecond wide and high.
+- A date outside the years 1800 to 2200, which the tracks are checked for, is refused with both years.
+- A cell has to be at least an arcsecond wide and high.

@@ -38,7 +38,7 @@ are hidden. The recommended spot has the most clear minutes.
 | Option | Meaning |
 |-|-|
 | `--lat`, `--lon` | Degrees, with north and east positive. |
-| `--date` | The evening on which the night begins. |
+| `--date` | The evening on which the night begins, from 1800-01-01 to 2200-12-31. |
 | `--zone` | The time zone for all times. The default is UTC. |
 | `--twilight` | `civil`, `nautical` (the default) or `astronomical`: the Sun has to be 6°, 12° or 18° down. |
 | `--from`, `--until` | When the club is out, as in `--from 21:00 --until 01:30`. A night runs from the Sun's noon to the next, which may not be 12:00. |
@@ -140,7 +140,7 @@ Every bearing and altitude is in range. If one of those failed, the command woul
 - **Where the stars and the Sun are,** against the worked examples in Meeus's *Astronomical
   Algorithms*, and against other formulas (src/almanac.tests) for any place from 1800 to 2200. Those
   agree to 0.002° for a star and 0.02° for the Sun. Both sets were written from memory, and neither
-  has been compared with an ephemeris. Nothing checks the stars' tracks in other years.
+  has been compared with an ephemeris.
 - **Which minutes are watched,** including nights when the clocks change.
 - **What's printed.** A model of the whole command (src/world.tests) generates up to three spots
   with lamps and overlaps, up to four stars, a place, a date, one of six time zones, a twilight and

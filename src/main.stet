@@ -6,7 +6,7 @@ import time
 import tzdata
 import unicode
 import ./mistake { Mistake }
-import ./night { Twilight }
+import ./night { Evening, Twilight }
 import ./report { Outing }
 import ./sketch { Sketch }
 import ./sky { Latitude, Longitude, Place }
@@ -24,9 +24,6 @@ data Options {
   from: time.TimeOfDay?,           // when the club arrives, as in 20:00
   until: time.TimeOfDay?,          // when the club leaves, as in 01:30
 }
-
-// A night spills into the days around it, and times can only be shown for the years 0 to 9999.
-type Evening = time.Date where 1 <= it.year <= 9998, "has to be in the years 1 to 9998"
 
 type Sketches = List<cli.File> where it.size > 0
 

@@ -219,8 +219,6 @@ test "a bad option or file is refused, and no plan is printed" with scenarios {
     expect refusal("{tonight} --from 01:00 --until 23:00 yard").contains("leave no time")
     skipped_hour = "--date 2027-03-27 --from 01:15 --until 01:45"
     expect refusal("{greenwich} {skipped_hour} yard").contains("leave no time")
-    expect refusal_with("--date", "9999-12-31").contains("--date: has to be in the years")
-    expect refusal_with("--date", "0000-12-31").contains("--date: has to be in the years")
     expect refusal(tonight).contains("SKETCH")
   })
 }
@@ -232,7 +230,7 @@ test "a date is accepted from 1800 to 2200, and any other is refused with those 
       expect run_command("{greenwich} --date {date} yard").stdout.starts_with("Night of {date} ")
     }
 
-    for date in ["2201-01-01", "1799-12-31", "9998-01-08", "0001-01-08"] {
+    for date in ["2201-01-01", "1799-12-31", "9998-01-08", "9999-12-31", "0000-12-31"] {
       expect refusal_with("--date", date).contains("--date: has to be in the years 1800 to 2200")
     }
   })
