@@ -16,6 +16,7 @@ const winter_stars = """
   """
 
 const greenwich = "--stars stars --lat 51.48 --lon 0 --zone Europe/London"
+const london = "--stars stars --lat 51.48 --lon -0.1"
 
 fn with_tool(scene: fn()) {
   files = [("field", open_field), ("yard", yard), ("stars", winter_stars)]
@@ -233,6 +234,76 @@ test "a date is accepted from 1800 to 2200, and any other is refused with those 
     for date in ["2201-01-01", "1799-12-31", "9998-01-08", "9999-12-31", "0000-12-31"] {
       expect refusal_with("--date", date).contains("--date: has to be in the years 1800 to 2200")
     }
+  })
+}
+
+const capella = "name,ra,dec\nCapella,05:16:41.4,+45:59:53\n"
+
+test "a roof that's only in the row at 90 is refused with its line" with scenarios {
+  with_tool(() => {
+    write_file("stars", capella)
+    write_file(
+      "gazebo.txt",
+      """
+        spot: Gazebo
+        90 |########################|
+        60 |   |     |     |     |  |
+        30 |   |     |     |     |  |
+         0 |   |     |     |     |  |
+            N     E     S     W     N
+        """,
+    )
+
+    expect refusal("{london} --date 2027-01-08 --zone Europe/London gazebo.txt")
+      == "horizon: gazebo.txt:2: this row is at 90, and a height is a row's lower edge, "
+        + "so the roof in column 1 belongs in the row below\n"
+  })
+}
+
+test "a wall may go up into the row at 90" with scenarios {
+  with_tool(() => {
+    write_file("stars", capella)
+    write_file(
+      "tower.txt",
+      """
+        spot: Tower
+        90 |#####                   |
+        60 |#####                   |
+        30 |#####                   |
+         0 |#####                   |
+           +------------------------+
+            N     E     S     W     N
+        """,
+    )
+
+    expect run_command("{london} --date 2200-12-31 --from 20:00 --until 02:00 tower.txt")
+      == CommandResult {
+        stdout: """
+          Night of 2200-12-31 at 51.48°N 0.10°W, with times in UTC
+          Watching in the dark: 20:00-02:00
+
+          CLEAR VIEWING PERIODS
+          Star     Spot   When         Length  Highest  Ended by
+          Capella  Tower  20:00-02:00   6h01m      85°  end of night
+
+          RECOMMENDED SPOTS
+          Star     Spot   In view  Longest period
+          Capella  Tower    6h01m  20:00-02:00
+
+          TRACKS
+          Capitals are in clear view, small letters are hidden, and : is a lamp's glare.
+
+          Tower
+          90 |#####                   |
+          60 |##### CCCCCCCCCCCCCC    |
+          30 |#####              C    |
+           0 |#####                   |
+             +------------------------+
+              N     E     S     W     N
+              C  Capella  E at 20:00 to W at 02:00
+
+          """,
+      }
   })
 }
 
