@@ -1,6 +1,6 @@
 // Turns the text of a panorama into a mask. README.md describes the format.
 import unicode
-import ./angles { Altitude }
+import ./angles { Altitude, right_angle }
 import ./axes { Height, Label }
 import ./glare
 import ./mask { Cell, Columns, Mask, Row }
@@ -62,6 +62,18 @@ spec fn continues_upward(mask: Mask, first: Size, top: DrawnRow) -> Bool {
   }
 }
 
+// Whether each wall or branch that's over open sky has some sky in its own cell to hide.
+spec fn roofs_hide_sky(mask: Mask) -> Bool {
+  every row in 1..mask.rows.size {
+    every column, cell in mask.rows[row].cells {
+      if cell is some(:wall | :branches)
+          and mask.rows[row - 1].cells[column] is none | some(:glare) {
+        mask.rows[row].floor < right_angle
+      }
+    }
+  }
+}
+
 fn Draft.finish(self, default_name: Str) -> Sketch {
   // The mask's columns and rows are where the scales say.
   claim if succeeds {
@@ -86,6 +98,8 @@ fn Draft.finish(self, default_name: Str) -> Sketch {
   claim if succeeds and any row in result.mask.rows { row.cells.has(some(:glare)) } {
     any row in @rows { row.glyphs.has('*') }
   }
+
+  claim if succeeds { roofs_hide_sky(result.mask) }
 
   rows = @rows.reversed()
   bottom = rows.first() else fail Mistake { line: none, message: "there's no row between | bars" }

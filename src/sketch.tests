@@ -92,6 +92,31 @@ test "walls and branches in the top row go on to the zenith, and lamps don't" {
   expect look(low, 315, 50) == :clear
 }
 
+test "a top row is refused just if it's at 90, with a wall or branches over open sky" {
+  (top, below, is_at_90) = each(
+    ("90", "45", true),
+    ("  ", "45", true),
+    ("90", "  ", true),
+    ("88", "44", false),
+    ("  ", "44", false),
+  )
+
+  glyphs = ` .#/\|_^=%&@*`.char_list()
+  for upper in glyphs {
+    for lower in glyphs {
+      is_roof = not " .*".chars.has(upper) and " .".chars.has(lower)
+      for column in 0..4 {
+        // The lamp's glare fills the open cells, and mustn't hold a roof up.
+        (left, right) = (" ".repeat(column), " ".repeat(3 - column))
+        text = "glare: 180\n{top} |{left}{upper}{right}|\n{below} |{left}{lower}{right}|\n"
+          + " 0 |*###|\n    N S"
+        expect refusal(text)
+          .starts_with(if is_at_90 and is_roof { "f:2: this row is at 90" } else { "accepted" })
+      }
+    }
+  }
+}
+
 test "a column that's drawn at both edges counts once" {
   single = parse("45 |%       |\n 0 |#   #  #|\n    N E S W N", "")
   expect parse("45 |%       %|\n 0 |#   #  ##|\n    N E S W N", "") == single
