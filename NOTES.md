@@ -16,6 +16,8 @@
 
 - Walls and branches in a sketch's top row go on to the zenith, and the rest of the sky above it is
   open.
+- A row at 90, marked or not, is refused with its line if it has a wall or branches directly above a
+  space or a dot. Any other is accepted, such as one with a lamp there, or a wall above a lamp.
 - A lamp's glare is 10°, unless the sketch says otherwise.
 - Refraction doesn't count, since a sketch by eye is coarser than it.
 - Repeating the first bearing is optional. README.md says what can go unnoticed without it.

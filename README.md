@@ -67,8 +67,9 @@ its reader goes away, as with `| head`, it ends quietly with 141.
   house in: the inside of an outline is open sky, like the space beneath an overhang.
 - **Heights** are whole degrees, and give a row's lower edge. The bottom row is 0, the rows are
   evenly spaced, and at least one other needs a height. Walls and branches that touch the top row
-  are taken to go on to the zenith, so leave an empty row above those that don't. A row marked 90
-  is just the zenith itself.
+  are taken to go on to the zenith, so leave an empty row above those that don't. A row at 90 is
+  just the zenith itself, so a roof belongs in the row below it. A wall or branches at 90 that are
+  directly above open sky are refused.
 - **Bearings** are compass points or whole degrees from true north. Each starts under the column
   whose middle it names, and at least two are needed. The columns go once around, clockwise, from
   wherever you like. If you repeat the first bearing, one turn is the distance between the two.
@@ -107,6 +108,7 @@ it's accepted:
   column once, across the panorama's edges too.
 - The rows are evenly spaced, agree with every written height, and go up to the zenith. Above the
   sketch, they have the top row's walls and branches, and are otherwise open.
+- No wall or branches in a row at 90 are directly above open sky.
 - Glare only ever changes open sky, and there's none without a lamp. Spreading it leaves no cell in
   a lamp's reach open, on either side of the panorama's edges. That it's spread with the sketch's
   radius, how many columns that reaches in each row, and that it goes no further, are only tested.

@@ -35,6 +35,14 @@ pub fn Drawing.random(edit rng: Rng) -> Drawing {
     })
   })
 
+  // A wall or branches in a row at 90 can't be over open sky.
+  top = drawn.size - 1
+  if top * rise == 90 * run {
+    for column in 0..count {
+      if drawn[top - 1][column] == :open { drawn[top][column] = :open }
+    }
+  }
+
   for _ in 0..rng.below(4) {
     (row, column) = (rng.below(drawn.size), rng.below(count))
     drawn[row][column] = :lamp

@@ -116,6 +116,8 @@ fn Draft.finish(self, default_name: Str) -> Sketch {
     any row in rows { row.glyphs.has('*') }
   }
 
+  prove every row in 0..floors.size { mask.rows[row].floor == floors[row] }
+  refuse_roof_at_zenith(mask, @rows[0].height.line)
   glare.spread(edit mask, @glare else glare.default_radius)
 
   Sketch {
@@ -169,6 +171,29 @@ fn mask_of(glyphs: [List<Char>], columns: Columns, floors: [Altitude]) -> Mask {
   })
 
   Mask { columns, rows }
+}
+
+// A row at 90 is only the zenith, so a roof that's drawn there alone would hide nothing.
+fn refuse_roof_at_zenith(mask: Mask, line: Int) {
+  proved require every row in 1..mask.rows.size { mask.rows[row - 1].floor < right_angle }
+  proved require every row in mask.rows {
+    every cell in row.cells { cell is not some(:glare) }
+  }
+
+  claim succeeds == roofs_hide_sky(mask)
+
+  [.., below, top] = mask.rows else panic("a scale has two rows")
+  if top.floor < right_angle { return }
+
+  for column, cell in top.cells {
+    if cell is some(:wall | :branches) and below.cells[column] is none {
+      fail Mistake {
+        line,
+        message: "this row is at 90, and a height is a row's lower edge, so the roof in column "
+          + "{column + 1} belongs in the row below",
+      }
+    }
+  }
 }
 
 fn Draft.add(edit self, text: Str, line: Int) {
