@@ -237,6 +237,111 @@ test "a date is accepted from 1800 to 2200, and any other is refused with those 
   })
 }
 
+test "a lamp dazzles the cells beside it, even if they're wider than its glare" with scenarios {
+  with_tool(() => {
+    write_file("stars", "name,ra,dec\nSirius,06:45:08.9,-16:42:58\n")
+    write_file(
+      "yard.txt",
+      """
+          spot: Yard
+          30 |                        |
+          15 |            *           |
+           0 |            |           |
+             +------------------------+
+              N     E     S     W     N
+          """,
+    )
+
+    tonight = "{london} --date 2027-01-08 --zone Europe/London"
+    expect run_command("{tonight} --from 20:00 --until 03:00 yard.txt") == CommandResult {
+      stdout: """
+        Night of 2027-01-08 at 51.48°N 0.10°W, with times in Europe/London
+        Watching in the dark: 20:00-03:00
+
+        CLEAR VIEWING PERIODS
+        Star    Spot  When         Length  Highest  Ended by
+        Sirius  Yard  20:00-22:05   2h06m      19°  glare
+        Sirius  Yard  01:03-03:00   1h58m      19°  end of night
+
+        RECOMMENDED SPOTS
+        Star    Spot  In view  Longest period
+        Sirius  Yard    4h04m  20:00-22:05
+
+        TRACKS
+        Capitals are in clear view, small letters are hidden, and : is a lamp's glare.
+
+        Yard
+        75 |                        |
+        60 |                        |
+        45 |                        |
+        30 |            :           |
+        15 |          SsssS         |
+         0 |         SS | SS        |
+           +------------------------+
+            N     E     S     W     N
+            S  Sirius  SE at 20:00 to SW at 03:00
+
+        """,
+    }
+  })
+}
+
+test "glare crosses the edges, and leaves open a cell that's exactly the radius away"
+    with scenarios {
+  with_tool(() => {
+    write_file("stars", "name,ra,dec\nVega,18:36:56.3,+38:47:01\n")
+    write_file(
+      "lane.txt",
+      """
+          spot: Lane
+          glare: 15
+          40 |                                    |
+          30 |                                    |
+          20 |*                                   |
+          10 ||                                   |
+           0 ||%                                  |
+             +------------------------------------+
+              N        E        S        W        N
+          """,
+    )
+
+    tonight = "{london} --date 2027-01-08 --zone Europe/London"
+    expect run_command("{tonight} --from 18:00 --until 05:00 lane.txt") == CommandResult {
+      stdout: """
+        Night of 2027-01-08 at 51.48°N 0.10°W, with times in Europe/London
+        Watching in the dark: 18:00-05:00
+
+        CLEAR VIEWING PERIODS
+        Star  Spot  When         Length  Highest  Ended by
+        Vega  Lane  18:00-22:59   5h00m      25°  wall
+        Vega  Lane  00:43-05:00   4h18m      26°  end of night
+
+        RECOMMENDED SPOTS
+        Star  Spot  In view  Longest period
+        Vega  Lane    9h18m  18:00-22:59
+
+        TRACKS
+        Capitals are in clear view, small letters are hidden, and : is a lamp's glare.
+
+        Lane
+        80 |                                    |
+        70 |                                    |
+        60 |                                    |
+        50 |                                    |
+        40 |                                    |
+        30 |:::                               ::|
+        20 |*::  VV                       VV  ::|
+        10 ||:: VV                         VV ::|
+         0 |vvVVV                           VVVV|
+           +------------------------------------+
+            N        E        S        W        N
+            V  Vega  WNW at 18:00 to ENE at 05:00
+
+        """,
+    }
+  })
+}
+
 const capella = "name,ra,dec\nCapella,05:16:41.4,+45:59:53\n"
 
 test "a roof that's only in the row at 90 is refused with its line" with scenarios {
