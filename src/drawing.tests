@@ -119,16 +119,13 @@ pub fn Drawing.sky(self) -> List<List<Ink>> {
   above = @drawn[@drawn.size - 1].map(ink => if ink == :lamp { Ink.open } else { ink })
   sky.grow_to(@rows_in_sky(), above)
 
-  for lamp_row, inks in @drawn {
-    for lamp_column, ink in inks {
-      if ink != :lamp { continue }
-
-      for row in 0..sky.size {
-        for column in 0..@count {
-          apart = degrees_apart(@middle(lamp_row, lamp_column), @middle(row, column))
-          if sky[row][column] == :open and apart < F64(@glare else 10) + 1e-7 {
-            sky[row][column] = :glare
-          }
+  for lamp in @lamps() {
+    for row in 0..sky.size {
+      for column in 0..@count {
+        left = @middle_of_column(column) - @column_width() / 2.0
+        cell = Patch { left, width: @column_width(), floor: @floor(row), ceiling: @floor(row + 1) }
+        if sky[row][column] == :open and cell.is_in_glare(lamp, @radius()) {
+          sky[row][column] = :glare
         }
       }
     }
@@ -137,8 +134,46 @@ pub fn Drawing.sky(self) -> List<List<Ink>> {
   sky
 }
 
-fn Drawing.middle(self, row: Int, column: Int) -> (F64, F64) {
-  (@middle_of_column(column), (@floor(row) + @floor(row + 1)) / 2.0)
+pub fn Drawing.radius(self) -> F64 { F64(@glare else 10) }
+
+// The bearing and the altitude of the middle of each lamp's cell.
+pub fn Drawing.lamps(self) -> List<(F64, F64)> {
+  var lamps = List<(F64, F64)>()
+  for row, inks in @drawn {
+    for column, ink in inks {
+      if ink == :lamp {
+        lamps.push((@middle_of_column(column), (@floor(row) + @floor(row + 1)) / 2.0))
+      }
+    }
+  }
+
+  lamps
+}
+
+// The part of the sky that one cell covers.
+pub data Patch { left: F64, width: F64, floor: F64, ceiling: F64 }
+
+// Whether any part of it is nearer than `radius` to a lamp that's outside it. The nearest is on a
+// side, or else straight above or below the lamp.
+pub fn Patch.is_in_glare(self, lamp: (F64, F64), radius: F64) -> Bool {
+  var bearings: List<F64> = [@left, @left + @width]
+  if (lamp.0 - @left).floor_mod(360.0) < @width { bearings.push(lamp.0) }
+  bearings.any(bearing => @degrees_from(lamp, bearing) < radius - 1e-7)
+}
+
+// Searches from the floor to the ceiling, at one bearing, for the point that's nearest to the lamp.
+fn Patch.degrees_from(self, lamp: (F64, F64), bearing: F64) -> F64 {
+  var low = @floor, high = @ceiling
+  while high - low > 0.001 {
+    third = (high - low) / 3.0
+    if degrees_apart(lamp, (bearing, low + third)) < degrees_apart(lamp, (bearing, high - third)) {
+      high -= third
+    } else {
+      low += third
+    }
+  }
+
+  min(degrees_apart(lamp, (bearing, low)), degrees_apart(lamp, (bearing, high)))
 }
 
 // The angle between two directions, each a bearing and an altitude, by the haversine formula.

@@ -1,4 +1,5 @@
 import ./angles { degree }
+import ./drawing { Patch }
 import ./mask { Columns }
 
 type RowIndex = Int where 0 <= it < 9
@@ -36,19 +37,6 @@ test "a lamp overhead dazzles every bearing" {
   expect glaring(mask).count(((row, _)) => row == 8) == 35
 }
 
-// The angle between two cells, from the straight line between their points on a unit sphere.
-fn degrees_apart(a: (Int, Int), b: (Int, Int)) -> F64 {
-  (p, q) = (point(a), point(b))
-  chord = (p.0 - q.0).hypot(p.1 - q.1).hypot(p.2 - q.2)
-  2.0 * (chord / 2.0).asin().to_degrees()
-}
-
-fn point(cell: (Int, Int)) -> (F64, F64, F64) {
-  up = F64(cell.0 * 10 + 5).to_radians()
-  around = F64(cell.1 * 10 + 5).to_radians()
-  (up.cos() * around.cos(), up.cos() * around.sin(), up.sin())
-}
-
 test "glare matches a model that measures from each lamp to each cell" (
   lamps: List<(RowIndex, ColumnIndex)>,
   walls: List<(RowIndex, ColumnIndex)>,
@@ -60,8 +48,12 @@ test "glare matches a model that measures from each lamp to each cell" (
   for row in 0..9 {
     for column in 0..36 {
       was = drawn.rows[row].cells[column]
-      is_near =
-        lamps.any(lamp => degrees_apart((lamp.0, lamp.1), (row, column)) < F64(radius) + 1e-7)
+      floor = F64(row * 10)
+      cell = Patch { left: F64(column * 10), width: 10.0, floor, ceiling: floor + 10.0 }
+      is_near = lamps.any(
+        lamp => cell.is_in_glare((F64(lamp.1 * 10 + 5), F64(lamp.0 * 10 + 5)), F64(radius))
+      )
+
       expect mask.rows[row].cells[column]
         == if was is none and is_near { some(:glare) } else { was }
     }

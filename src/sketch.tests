@@ -67,6 +67,21 @@ test "a lamp glares for 10°, unless the sketch says otherwise" {
   expect look("{setting}\n{street}", 90, radius + 1) == :clear
 }
 
+// These rows climb 10° in every seven, so their edges fall between arcseconds.
+test "a cell that's exactly the radius above or below a lamp stays open, however thin the rows" {
+  lamp_row = each(4..11)
+  var text = "glare: 5\n"
+  for row in reverse 0..=21 {
+    height = if row % 7 == 0 { "{row / 7 * 10}" } else { "" }
+    text.add("{height.pad_start(2)} |{if row == lamp_row { "*" } else { " " }}   |\n")
+  }
+
+  rows = parse(text + "    N S", "").mask.rows
+  for row, band in rows {
+    expect (band.cells[0] is none) == ((row - lamp_row).abs() >= 4)
+  }
+}
+
 test "a lamp with no glare still blocks its own cell" {
   expect look("glare: 0\n{street}", 90, 0) == :behind(:lamp)
   expect look("glare: 0\n{street}", 90, 1) == :clear
@@ -205,6 +220,33 @@ test "a generated sketch has the model's sky, right to the corners of each cell"
           expect name_of(mask.view(Direction { bearing, altitude })) == ink.name
         }
       }
+    }
+  }
+}
+
+// Where a walk across the sky ends, if it sets off `heading` degrees clockwise from straight up.
+fn walk(from: (F64, F64), heading: Int, degrees: F64) -> Direction {
+  (up, turn, far) = (from.1.to_radians(), F64(heading).to_radians(), degrees.to_radians())
+  height = up.sin() * far.cos() + up.cos() * far.sin() * turn.cos()
+  ahead = up.cos() * far.cos() - up.sin() * far.sin() * turn.cos()
+  aside = far.sin() * turn.sin()
+  Direction {
+    bearing: bearing_of(arcseconds(from.0 + aside.atan2(ahead).to_degrees())),
+    altitude: arcseconds(height.atan2(ahead.hypot(aside)).to_degrees()),
+  }
+}
+
+test "no direction that's nearer to a lamp than its glare is clear" (seed: u64) {
+  var rng = random.new(seed)
+  model = Drawing.random(edit rng)
+  mask = parse(model.text(edit rng), "").mask
+
+  // The mask rounds its edges to arcseconds, so the rim is taken three of those further in.
+  rim = max(model.radius() - 3.0 / 3600.0, 0.0)
+  for lamp in model.lamps() {
+    for heading in 0..360 {
+      expect mask.view(walk(lamp, heading, rim)) != :clear
+      expect mask.view(walk(lamp, heading, rim * rng.float())) != :clear
     }
   }
 }

@@ -256,9 +256,13 @@ fn World.check_periods(
     }
   }
 
+  lamps = spot.drawing.lamps()
   for minute, seen in path {
     if includes(periods, minute) {
       expect includes(watched, minute) and spot.views_near(seen).has("open")
+
+      // Whatever the cells are, a star that's in view is never in a lamp's glare.
+      expect lamps.all(lamp => degrees_apart(lamp, seen) > spot.drawing.radius() - star_slack)
     } else if includes(watched, minute) {
       expect spot.views_near(seen).any(view => view != "open")
     }
