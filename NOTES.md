@@ -11,6 +11,9 @@
 5. The spot that I'm sent to shows the star, and no other spot shows it for longer.
 6. The picture agrees with the list, and no track hides another.
 7. A sketch or a star list that can't be understood is refused with its line, and never guessed at.
+8. I'm never told that a star is in view while it's nearer to a lamp's middle than that sketch's
+   glare.
+9. An open cell that no lamp's glare reaches into stays open.
 
 ## Other rules
 
@@ -34,8 +37,9 @@
 - The best spot has the most clear minutes. If spots tie, the one with the longest unbroken period
   wins, and then the one that was given first. Of a spot's equally long periods, the earliest is
   shown.
-- A cell is in glare if its middle is within the radius of the middle of a lamp's cell, measured
-  across the sky. Nothing shields a cell from glare.
+- An open cell is in glare if any part of it is nearer than the radius to the middle of a lamp's cell,
+  measured across the sky, over the panorama's edges and the zenith too. One whose nearest point is
+  exactly the radius away stays open, and `glare: 0` dazzles nothing. Nothing shields a cell.
 - A track is drawn for the watched minutes when the star is above the horizon. Tracks that would
   share a cell go on separate copies of the panorama, which is always drawn up to the zenith.
 - A right ascension that's a bare number is refused, since it could be hours or degrees. So is one

@@ -79,7 +79,8 @@ its reader goes away, as with `| head`, it ends quietly with 141.
   stop part of the way round and are rounded to a column, a doubled or missing column can go
   unnoticed. What's drawn is then put at the wrong bearings, and a hidden star can be listed.
 - **Settings** are optional. `spot` is a name, which is otherwise the file's. `glare` is how many
-  degrees around a lamp are too bright, which is otherwise 10. The ruled line is optional too.
+  degrees around a lamp are too bright, which is otherwise 10. A whole cell is lost to glare if any
+  part of it is nearer than that to the middle of a lamp's cell. The ruled line is optional too.
 
 ## A star list
 

@@ -26,8 +26,6 @@ pub fn nearest_compass_point(bearing: Bearing) -> Text {
   compass_points[bearing_of(bearing + spacing / 2) / spacing]
 }
 
-pub fn radians(arcseconds: Int) -> F64 { (F64(arcseconds) / F64(degree)).to_radians() }
-
 expect bearing_of(-1) == full_circle - 1
 expect bearing_of(full_circle) == 0
 expect nearest_compass_point(350 * degree) == "N"

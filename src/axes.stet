@@ -165,6 +165,22 @@ fn describe_shift(shift: Int, count: ColumnCount) -> Text {
 // What's written beside a row, which is the height of its lower edge.
 pub data Height { line: Int, degrees: Int? }
 
+// The rows climb `rise` degrees in every `run` of them.
+pub data Scale { rise: Int, run: Int }
+
+// Reads the scale from the highest height that's written. `fit_floors` checks the others.
+pub fn read_scale(heights: [Height]) -> Scale {
+  run = heights.find_last_where(height => height.degrees is some(degrees) and degrees > 0)
+    else fail Mistake { line: none, message: "a row above the bottom one needs a height above 0" }
+  Scale { rise: heights[run].degrees else panic("that row was found by its height"), run }
+}
+
+// A row's floor and ceiling in radians. Unlike a mask's floors, they aren't rounded to arcseconds.
+pub fn Scale.edges(self, row: Int) -> (F64, F64) {
+  step = F64(@rise) / F64(@run)
+  ((F64(row) * step).to_radians(), min(F64(row + 1) * step, 90.0).to_radians())
+}
+
 // Whether the rows start on the horizon and climb by `rise` degrees in every `run` rows, as each
 // height that's written beside one says. No row is thinner than an arcsecond, or above the zenith.
 spec fn is_scale(heights: [Height], rise: Int, run: Int) -> Bool {
@@ -212,9 +228,7 @@ pub fn fit_floors(heights: [Height]) -> List<Altitude> {
     }
   }
 
-  run = heights.find_last_where(height => height.degrees is some(degrees) and degrees > 0)
-    else fail Mistake { line: none, message: "a row above the bottom one needs a height above 0" }
-  rise = heights[run].degrees else panic("that row was found by its height")
+  Scale { rise, run } = read_scale(heights)
   prove every other in 0..heights.size {
     if heights[other].degrees is some(degrees) and is_scale(heights, degrees, other) {
       is_scale(heights, rise, run)

@@ -1,6 +1,6 @@
 // The sky around a lamp, where it's too bright to see a star.
-import ./angles { radians, right_angle }
-import ./mask { Cell, Mask, Row }
+import ./axes { Scale }
+import ./mask { Cell, ColumnCount, Mask, Row }
 
 // In degrees, measured across the sky and not across the page.
 pub type Radius = Int where 0 <= it <= 180
@@ -24,8 +24,9 @@ pub spec fn has_lamp(mask: Mask) -> Bool {
   }
 }
 
-// Marks each open cell whose middle is within `radius` of the middle of a lamp's cell.
-pub fn spread(edit mask: Mask, radius: Radius) {
+// Marks each open cell that has any part nearer than `radius` to the middle of a lamp's cell.
+// `scale` is the one that the mask's rows were drawn to.
+pub fn spread(edit mask: Mask, scale: Scale, radius: Radius) {
   // Glare never moves a cell or opens one, and there's none without a lamp.
   claim mask.columns == old mask.columns and mask.rows.size == old mask.rows.size
   claim every row in 0..mask.rows.size { is_row_kept(mask.rows[row], (old mask).rows[row]) }
@@ -36,7 +37,7 @@ pub fn spread(edit mask: Mask, radius: Radius) {
     every lamp, cell in band.cells {
       every row in 0..mask.rows.size {
         if cell is some(:lamp)
-            and reach_in_columns(old mask, lamp_row, row, radius) is some(reach) {
+            and reach_in_columns(mask.columns.count, scale, lamp_row, row, radius) is some(reach) {
           every column in lamp - reach..lamp + reach + 1 {
             mask.rows[row].cells[column.floor_mod(mask.columns.count)] is not none
           }
@@ -45,9 +46,10 @@ pub fn spread(edit mask: Mask, radius: Radius) {
     }
   }
 
-  dazzled = find_dazzled(mask, radius)
+  dazzled = find_dazzled(mask, scale, radius)
   for row in 0..mask.rows.size {
     invariant every done in 0..row { is_covered(mask.rows[done].cells, dazzled[done]) }
+    invariant every left in row..mask.rows.size { mask.rows[left] == (old mask).rows[left] }
 
     cover(edit mask.rows[row].cells, dazzled[row])
   }
@@ -77,7 +79,7 @@ spec fn is_lit(dazzled: [Bool], cells: [Cell], reach: Int?) -> Bool {
   }
 }
 
-fn find_dazzled(mask: Mask, radius: Radius) -> List<List<Bool>> {
+fn find_dazzled(mask: Mask, scale: Scale, radius: Radius) -> List<List<Bool>> {
   claim has_lamp(mask) or every row in result {
     every is_dazzled in row { not is_dazzled }
   }
@@ -85,7 +87,11 @@ fn find_dazzled(mask: Mask, radius: Radius) -> List<List<Bool>> {
   claim result.size == mask.rows.size
   claim every row, dazzled in result {
     every lamp_row, band in mask.rows {
-      is_lit(dazzled, band.cells, reach_in_columns(mask, lamp_row, row, radius))
+      is_lit(
+        dazzled,
+        band.cells,
+        reach_in_columns(mask.columns.count, scale, lamp_row, row, radius),
+      )
     }
   }
 
@@ -96,7 +102,7 @@ fn find_dazzled(mask: Mask, radius: Radius) -> List<List<Bool>> {
     invariant has_lamp(mask) or dazzled == List.filled(mask.rows.size, List.filled(count, false))
     invariant every row, lit in dazzled {
       lit.size == count and every done in 0..lamp_row {
-        is_lit(lit, mask.rows[done].cells, reach_in_columns(mask, done, row, radius))
+        is_lit(lit, mask.rows[done].cells, reach_in_columns(count, scale, done, row, radius))
       }
     }
 
@@ -106,11 +112,11 @@ fn find_dazzled(mask: Mask, radius: Radius) -> List<List<Bool>> {
     for row in 0..mask.rows.size {
       invariant every other, lit in dazzled {
         lit.size == count and every done in 0..if other < row { lamp_row + 1 } else { lamp_row } {
-          is_lit(lit, mask.rows[done].cells, reach_in_columns(mask, done, other, radius))
+          is_lit(lit, mask.rows[done].cells, reach_in_columns(count, scale, done, other, radius))
         }
       }
 
-      reach = reach_in_columns(mask, lamp_row, row, radius) else continue
+      reach = reach_in_columns(count, scale, lamp_row, row, radius) else continue
       dazzle(edit dazzled[row], lamps, reach)
     }
   }
@@ -161,26 +167,39 @@ fn lamp_columns(cells: [Cell]) -> List<Int> {
 
 // Returns how many columns to each side of a lamp are dazzled in `row`, or none if that row is out
 // of reach. Columns narrow toward the zenith, so the same radius spans more of them there.
-fn reach_in_columns(mask: Mask, lamp_row: Int, row: Int, radius: Radius) -> Int? {
-  lamp_altitude = middle_of_row(mask, lamp_row)
-  altitude = middle_of_row(mask, row)
+fn reach_in_columns(
+  count: ColumnCount,
+  scale: Scale,
+  lamp_row: Int,
+  row: Int,
+  radius: Radius,
+) -> Int? {
+  (lamp_floor, lamp_ceiling) = scale.edges(lamp_row)
+  lamp = (lamp_floor + lamp_ceiling) / 2.0
+  (floor, ceiling) = scale.edges(row)
 
-  // The slack keeps a cell that's exactly `radius` away from falling outside by a rounding error.
-  least_cosine = F64(radius).to_radians().cos() - 1e-12
+  // Most rows are too far above or below, and a fine sketch has millions of pairs of them.
+  rim = F64(radius).to_radians()
+  if max(floor - lamp, lamp - ceiling) > rim { return none }
 
-  var reach: Int? = none
-  for step in 0..=mask.columns.count / 2 {
-    turn = (360.0 * F64(step) / F64(mask.columns.count)).to_radians()
-    cosine =
-      lamp_altitude.sin() * altitude.sin() + lamp_altitude.cos() * altitude.cos() * turn.cos()
-    if cosine < least_cosine { break }
-    reach = step
-  }
+  // The slack keeps a cell that's exactly `radius` away from falling inside by a rounding error.
+  rim_cosine = rim.cos() + 1e-12
 
-  reach
+  reached = (count / 2 + 1).partition_point(step => {
+    // The lamp is in the middle of its column, so the next one begins half a column away.
+    turn = (360.0 * max(F64(step) - 0.5, 0.0) / F64(count)).to_radians()
+    nearest_cosine(lamp, turn, floor, ceiling) > rim_cosine
+  })
+
+  if reached == 0 { none } else { reached - 1 }
 }
 
-fn middle_of_row(mask: Mask, row: Int) -> F64 {
-  ceiling = mask.rows.get(row + 1)?.floor else right_angle
-  radians(mask.rows[row].floor + ceiling) / 2.0
+// The cosine of the angle from a lamp at this altitude to the nearest point between `floor` and
+// `ceiling`, at a bearing that's `turn` from its own. All are in radians.
+fn nearest_cosine(lamp: F64, turn: F64, floor: F64, ceiling: F64) -> F64 {
+  (up, ahead) = (lamp.sin(), lamp.cos() * turn.cos())
+
+  // Bearings draw together toward the zenith, so another is nearest higher up than the lamp.
+  altitude = up.atan2(ahead).clamp(floor, ceiling)
+  up * altitude.sin() + ahead * altitude.cos()
 }

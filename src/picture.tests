@@ -16,8 +16,8 @@ test "a track crosses the edge, in capitals where it's clear and small letters w
   album.add(yard().mask, 0, "Vega", track_of([(270, -5), (270, 5), (315, 5), (0, 35), (45, 65)]))
   expect album.pictures[0].draw(yard()) == """
     60 |%v      |
-    30 |V   :   |
-     0 |#   * Vv|
+    30 |V  :::  |
+     0 |#  :*:Vv|
        +--------+
         0°  180 360
 

@@ -106,7 +106,8 @@ fn Draft.finish(self, default_name: Str) -> Sketch {
   (bearings_line, labels) = @bearings
     else fail Mistake { line: none, message: "there's no line of bearings under the panorama" }
   columns = axes.fit_columns(labels, bottom.glyphs.size, bearings_line)
-  floors = axes.fit_floors(rows.map(row => row.height))
+  heights = rows.map(row => row.height)
+  floors = axes.fit_floors(heights)
 
   glyphs = whole_sky(rows, columns, floors.size)
   var mask = mask_of(glyphs, columns, floors)
@@ -118,7 +119,7 @@ fn Draft.finish(self, default_name: Str) -> Sketch {
 
   prove every row in 0..floors.size { mask.rows[row].floor == floors[row] }
   refuse_roof_at_zenith(mask, @rows[0].height.line)
-  glare.spread(edit mask, @glare else glare.default_radius)
+  glare.spread(edit mask, axes.read_scale(heights), @glare else glare.default_radius)
 
   Sketch {
     name: @name else default_name,

@@ -18,7 +18,7 @@ expect_text() {
 
 plan --stars "$examples/stars.csv" "$examples/garden.txt" "$examples/car-park.txt" > out
 expect_text out 'Sirius      Garden      6h58m  20:17-03:14'
-expect_text out 'Betelgeuse  Car park   11h23m  17:47-04:57'
+expect_text out 'Betelgeuse  Car park   10h35m  18:11-03:41'
 expect_text out '20 |######### VVV        BB         SSSSSSSSS      || BB    PP  VVV ########|'
 
 code=0
