@@ -64,6 +64,8 @@ spec fn is_covered(cells: [Cell], dazzled: [Bool]) -> Bool {
 fn cover(edit cells: [Cell], dazzled: [Bool]) {
   require cells.size == dazzled.size
   claim is_covered(cells, dazzled)
+  claim every column, cell in cells { is_kept(cell, (old cells)[column]) }
+  claim every column, cell in cells { dazzled[column] or cell == (old cells)[column] }
 
   for column in 0..cells.size {
     if dazzled[column] and cells[column] is none { cells[column] = some(:glare) }
