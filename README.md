@@ -111,8 +111,8 @@ it's accepted:
   sketch, they have the top row's walls and branches, and are otherwise open.
 - No wall or branches in a row at 90 are directly above open sky.
 - Glare only ever changes open sky, and there's none without a lamp. Spreading it leaves no cell in
-  a lamp's reach open, on either side of the panorama's edges. That it's spread with the sketch's
-  radius, how many columns that reaches in each row, and that it goes no further, are only tested.
+  a lamp's reach open, on either side of the panorama's edges, and changes no other. That it's spread
+  with the sketch's radius and scale, and how many columns that reaches in each row, are only tested.
 
 **From a mask to the plan,** given a star's direction at each watched minute:
 
@@ -139,6 +139,10 @@ Every bearing and altitude is in range. If one of those failed, the command woul
 - **Reading a sketch's text,** that a good one is accepted, and that a bad one is refused with its
   line. Generated sketches are compared with a plain model (src/drawing.tests) at the corners of
   every cell. That includes glare, and its default of 10°.
+- **How far glare reaches.** That model searches each cell for its nearest point to each lamp. Other
+  tests check that no direction and no listed minute is both clear and nearer to a lamp than its glare.
+  That holds to within 0.001°, since a star is placed in its cell by whole arcseconds.
+- **That a repeated option, a repeated name or a distant year is refused.**
 - **Reading a star list,** on examples and on generated positions.
 - **Where the stars and the Sun are,** against the worked examples in Meeus's *Astronomical
   Algorithms*, and against other formulas (src/almanac.tests) for any place from 1800 to 2200. Those

@@ -24,6 +24,20 @@ pub spec fn has_lamp(mask: Mask) -> Bool {
   }
 }
 
+// Whether `column` is within `reach` of the lamp's, in a turn of `count` columns.
+spec fn is_beside(column: Int, lamp: Int, reach: Int, count: Int) -> Bool {
+  count > 0 and any near in lamp - reach..lamp + reach + 1 { near.floor_mod(count) == column }
+}
+
+spec fn is_in_reach(mask: Mask, scale: Scale, radius: Radius, row: Int, column: Int) -> Bool {
+  any lamp_row, band in mask.rows {
+    reach_in_columns(mask.columns.count, scale, lamp_row, row, radius) is some(reach)
+      and any lamp, cell in band.cells {
+        cell is some(:lamp) and is_beside(column, lamp, reach, mask.columns.count)
+      }
+  }
+}
+
 // Marks each open cell that has any part nearer than `radius` to the middle of a lamp's cell.
 // `scale` is the one that the mask's rows were drawn to.
 pub fn spread(edit mask: Mask, scale: Scale, radius: Radius) {
@@ -43,6 +57,14 @@ pub fn spread(edit mask: Mask, scale: Scale, radius: Radius) {
           }
         }
       }
+    }
+  }
+
+  // A cell that's in no lamp's reach stays as it was.
+  claim every row, band in mask.rows {
+    every column, cell in band.cells {
+      cell == (old mask).rows[row].cells[column]
+        or is_in_reach(old mask, scale, radius, row, column)
     }
   }
 
@@ -81,6 +103,14 @@ spec fn is_lit(dazzled: [Bool], cells: [Cell], reach: Int?) -> Bool {
   }
 }
 
+spec fn is_all_in_reach(dazzled: [List<Bool>], mask: Mask, scale: Scale, radius: Radius) -> Bool {
+  every row, lit in dazzled {
+    every column, is_dazzled in lit {
+      if is_dazzled { is_in_reach(mask, scale, radius, row, column) }
+    }
+  }
+}
+
 fn find_dazzled(mask: Mask, scale: Scale, radius: Radius) -> List<List<Bool>> {
   claim has_lamp(mask) or every row in result {
     every is_dazzled in row { not is_dazzled }
@@ -97,9 +127,13 @@ fn find_dazzled(mask: Mask, scale: Scale, radius: Radius) -> List<List<Bool>> {
     }
   }
 
+  claim is_all_in_reach(result, mask, scale, radius)
+
   count = mask.columns.count
   var dazzled = List.filled(mask.rows.size, List.filled(count, false))
   for lamp_row in 0..mask.rows.size {
+    invariant is_all_in_reach(dazzled, mask, scale, radius)
+
     // Until a lamp is found, nothing is dazzled.
     invariant has_lamp(mask) or dazzled == List.filled(mask.rows.size, List.filled(count, false))
     invariant every row, lit in dazzled {
@@ -112,6 +146,7 @@ fn find_dazzled(mask: Mask, scale: Scale, radius: Radius) -> List<List<Bool>> {
     if lamps.is_empty() { continue }
 
     for row in 0..mask.rows.size {
+      invariant is_all_in_reach(dazzled, mask, scale, radius)
       invariant every other, lit in dazzled {
         lit.size == count and every done in 0..if other < row { lamp_row + 1 } else { lamp_row } {
           is_lit(lit, mask.rows[done].cells, reach_in_columns(count, scale, done, other, radius))
@@ -138,6 +173,12 @@ fn dazzle(edit row: List<Bool>, lamps: [Int], reach: Int) {
 
   claim every lamp in lamps {
     every column in lamp - reach..lamp + reach + 1 { row[column.floor_mod(row.size)] }
+  }
+
+  claim every column, is_dazzled in row {
+    if is_dazzled {
+      (old row)[column] or any lamp in lamps { is_beside(column, lamp, reach, row.size) }
+    }
   }
 
   var next = -reach
