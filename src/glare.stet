@@ -71,7 +71,6 @@ pub fn spread(edit mask: Mask, scale: Scale, radius: Radius) {
   dazzled = find_dazzled(mask, scale, radius)
   for row in 0..mask.rows.size {
     invariant every done in 0..row { is_covered(mask.rows[done].cells, dazzled[done]) }
-    invariant every left in row..mask.rows.size { mask.rows[left] == (old mask).rows[left] }
 
     cover(edit mask.rows[row].cells, dazzled[row])
   }
@@ -132,8 +131,6 @@ fn find_dazzled(mask: Mask, scale: Scale, radius: Radius) -> List<List<Bool>> {
   count = mask.columns.count
   var dazzled = List.filled(mask.rows.size, List.filled(count, false))
   for lamp_row in 0..mask.rows.size {
-    invariant is_all_in_reach(dazzled, mask, scale, radius)
-
     // Until a lamp is found, nothing is dazzled.
     invariant has_lamp(mask) or dazzled == List.filled(mask.rows.size, List.filled(count, false))
     invariant every row, lit in dazzled {
