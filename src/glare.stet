@@ -12,7 +12,7 @@ pub spec fn is_kept(cell: Cell, drawn: Cell) -> Bool {
   cell == drawn or (drawn is none and cell is some(:glare))
 }
 
-spec fn is_row_kept(row: Row, drawn: Row) -> Bool {
+pub spec fn is_row_kept(row: Row, drawn: Row) -> Bool {
   row.floor == drawn.floor
     and row.cells.size == drawn.cells.size
     and every column, cell in row.cells { is_kept(cell, drawn.cells[column]) }

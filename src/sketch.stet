@@ -74,6 +74,13 @@ spec fn roofs_hide_sky(mask: Mask) -> Bool {
   }
 }
 
+// Glare moves no roof, and stands only where the sky was open.
+proof fn glare_keeps_roofs(mask: Mask, unlit: Mask) {
+  require mask.rows.size == unlit.rows.size
+  require every row in 0..mask.rows.size { glare.is_row_kept(mask.rows[row], unlit.rows[row]) }
+  claim if roofs_hide_sky(unlit) { roofs_hide_sky(mask) }
+}
+
 fn Draft.finish(self, default_name: Str) -> Sketch {
   // The mask's columns and rows are where the scales say.
   claim if succeeds {
@@ -119,7 +126,9 @@ fn Draft.finish(self, default_name: Str) -> Sketch {
 
   prove every row in 0..floors.size { mask.rows[row].floor == floors[row] }
   refuse_roof_at_zenith(mask, @rows[0].height.line)
+  spec unlit = mask
   glare.spread(edit mask, axes.read_scale(heights), @glare else glare.default_radius)
+  proof glare_keeps_roofs(mask, unlit)  // This keeps the search short.
 
   Sketch {
     name: @name else default_name,
