@@ -133,6 +133,8 @@ fn find_dazzled(mask: Mask, scale: Scale, radius: Radius) -> List<List<Bool>> {
   for lamp_row in 0..mask.rows.size {
     // Until a lamp is found, nothing is dazzled.
     invariant has_lamp(mask) or dazzled == List.filled(mask.rows.size, List.filled(count, false))
+
+    // Each earlier row of lamps has lit its whole reach. Without this, the proof is a long search.
     invariant every row, lit in dazzled {
       lit.size == count and every done in 0..lamp_row {
         is_lit(lit, mask.rows[done].cells, reach_in_columns(count, scale, done, row, radius))
