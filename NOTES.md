@@ -37,9 +37,10 @@
 - The best spot has the most clear minutes. If spots tie, the one with the longest unbroken period
   wins, and then the one that was given first. Of a spot's equally long periods, the earliest is
   shown.
-- An open cell is in glare if any part of it is nearer than the radius to the middle of a lamp's cell,
-  measured across the sky, over the panorama's edges and the zenith too. One whose nearest point is
-  exactly the radius away stays open, and `glare: 0` dazzles nothing. Nothing shields a cell.
+- An open cell is in glare if any part of it is nearer than the radius to the middle of a lamp's
+  cell, measured across the sky, over the panorama's edges and the zenith too. One whose nearest
+  point is exactly the radius away stays open, and `glare: 0` dazzles nothing. Nothing shields a
+  cell from glare.
 - A track is drawn for the watched minutes when the star is above the horizon. Tracks that would
   share a cell go on separate copies of the panorama, which is always drawn up to the zenith.
 - A right ascension that's a bare number is refused, since it could be hours or degrees. So is one
@@ -48,5 +49,6 @@
 - Sketches and star lists have to be UTF-8.
 - Two stars, or two spots, can't have the same name. Capitals count, as in e Car and E Car, but
   spaces at the ends and the way that an accent was typed don't.
-- A date outside the years 1800 to 2200, which the tracks are checked for, is refused with both years.
+- A date outside 1800 to 2200, which the tracks are checked for, is refused with both years. Text
+  that isn't a date, such as one with a year of five digits, is refused as that.
 - A cell has to be at least an arcsecond wide and high.

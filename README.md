@@ -140,8 +140,8 @@ Every bearing and altitude is in range. If one of those failed, the command woul
   line. Generated sketches are compared with a plain model (src/drawing.tests) at the corners of
   every cell. That includes glare, and its default of 10°.
 - **How far glare reaches.** That model searches each cell for its nearest point to each lamp. Other
-  tests check that no direction and no listed minute is both clear and nearer to a lamp than its glare.
-  That holds to within 0.001°, since a star is placed in its cell by whole arcseconds.
+  tests check that no direction and no listed minute is both clear and nearer to a lamp than its
+  glare. That holds to within 0.001°, since a star is placed in its cell by whole arcseconds.
 - **That a repeated option, a repeated name or a distant year is refused.**
 - **Reading a star list,** on examples and on generated positions.
 - **Where the stars and the Sun are,** against the worked examples in Meeus's *Astronomical
