@@ -6,14 +6,19 @@
    a lamp's glare, or below the horizon.
 2. The left and right edges of my panorama join: every bearing is in exactly one column, with no gap
    and no column counted twice.
-3. Open sky counts as open, even beneath an overhang: every clear minute of the night is listed.
+3. Open sky counts as open, even beneath an overhang: every clear minute of the night is in the
+   list of periods, and can be used for a slot if the star is high enough.
 4. The stars are where the real sky has them, for my place and my night.
-5. The spot that I'm sent to shows the star, and no other spot shows it for longer.
+5. The spot that's recommended shows the star, and no other spot shows it for longer.
 6. The picture agrees with the list, and no track hides another.
 7. A sketch or a star list that can't be understood is refused with its line, and never guessed at.
 8. I'm never told that a star is in view while it's nearer to a lamp's middle than that sketch's
    glare.
 9. An open cell that no lamp's glare reaches into stays open.
+10. I can carry a running order out as printed: each star is clear and high enough at its spot
+    throughout its slot, nothing overlaps, and every move has its time.
+11. Every star in my list appears exactly once, in the running order or among those left out.
+12. Within the limit of 12, a star is never left out for the sake of one lower in my list.
 
 ## Other rules
 
@@ -52,3 +57,33 @@
 - A date outside 1800 to 2200, which the tracks are checked for, is refused with both years. Text
   that isn't a date, such as one with a year of five digits, is refused as that.
 - A cell has to be at least an arcsecond wide and high.
+
+### The running order
+
+- `--each` prints a running order in place of the periods, recommendations and tracks.
+- A star gets at most one slot, at one spot, which needn't be its recommended one. Its length is
+  the star's `minutes`, or `--each` if that's blank. Throughout it, the star is in clear view, in
+  the watched hours, and at least `--lowest` degrees high, which is 10 by default.
+- Changing spots takes `--move` minutes, which is 10 by default. The first spot needs no move.
+- Going down the list, a star is kept if some order holds it together with all those kept above it.
+  Of the orders that hold those, the one with the fewest moves wins, and then the one that ends
+  earliest.
+- That's exact when at most 12 stars could have a slot on their own. With more, the first 12 of
+  those are kept or left out in the same way, no star is left out that could be put in by changing
+  only the other slots' times, and moves are still few. The output then ends with
+  `This may not be the best order.`
+- Every other star is listed as `never in view`, `too low`, `too brief` or `no room`, whichever
+  applies first.
+- Minutes are whole numbers from 1 to 240, and `--lowest` is whole, from 0 to 89. `--move` and
+  `--lowest` are refused without `--each`.
+- Orders that tie are settled at the first slot that differs: the earlier start wins, then the star
+  higher in the list, then the spot that was given first.
+- The same input always gives the same order, however long the list is.
+- Slots and moves are in real minutes, even while the clocks change. A move starts straight after
+  the slot before, and needn't be in the dark. Any waiting comes after it.
+- `--lowest` is compared with a star's height before rounding. Look and Height are the nearest of
+  the 16 compass points and the nearest degree, at the slot's first minute.
+- Stars that are left out are in the list's order, and only watched minutes count for the reason.
+- A section with no rows isn't printed, and the exit is still 0.
+- With `--each`, a bad `minutes` value is refused with its line, even if its star is never in view
+  or the night has no dark. Without it, that column isn't read.
