@@ -1,19 +1,24 @@
-// Reads the list of targets, which is a CSV file with the columns name, ra and dec.
+// Reads the list of targets, which is a CSV file with the columns name, ra and dec, and perhaps
+// minutes.
 import csv
 import unicode
 import ./mistake { Mistake }
 import ./sky { Equatorial }
 
-// `position` is for J2000.
-pub data Star { name: Text, position: Equatorial }
+// How long a slot or a move takes.
+pub type Minutes = Int where 1 <= it <= 240, "has to be from 1 to 240"
 
-pub fn parse(text: Str) -> List<Star> {
-  read_rows(text) catch csv.ParseError(e) {
+// `position` is for J2000. `minutes` is the length of its slot, if it has one of its own.
+pub data Star { name: Text, position: Equatorial, minutes: Minutes? = none }
+
+// Only a running order has a use for minutes, so any other plan ignores whatever is in that column.
+pub fn parse(text: Str, reads_minutes: Bool = false) -> List<Star> {
+  read_rows(text, reads_minutes) catch csv.ParseError(e) {
     fail Mistake { line: e.line, message: "{e.kind.message()}" }
   }
 }
 
-fn read_rows(text: Str) -> List<Star> {
+fn read_rows(text: Str, reads_minutes: Bool) -> List<Star> {
   var reader = csv.named_reader(text, ',')
   reader.rename_columns(name => name.trim().lower_ascii())
   if not ["name", "ra", "dec"].all(column => reader.names.has(column)) {
@@ -25,7 +30,7 @@ fn read_rows(text: Str) -> List<Star> {
 
   var stars = List<Star>(), names = Set<Text>()
   while reader.next() {
-    star = read_star(reader)
+    star = read_star(reader, reads_minutes)
     if not names.add(unicode.nfc(star.name)) {
       fail Mistake { line: reader.line, message: "'{star.name}' is listed twice" }
     }
@@ -40,7 +45,7 @@ fn read_rows(text: Str) -> List<Star> {
   stars
 }
 
-fn read_star(reader: csv.Reader) -> Star {
+fn read_star(reader: csv.Reader, reads_minutes: Bool) -> Star {
   line = reader.line
   (name, ra, dec) = (cell(reader, "name"), cell(reader, "ra"), cell(reader, "dec"))
   if name.is_empty() { fail Mistake { line, message: "the star's name is missing" } }
@@ -55,7 +60,19 @@ fn read_star(reader: csv.Reader) -> Star {
     message: "'{dec}' isn't a declination from -90 to 90, such as -16:42:58 or -16.716",
   }
 
-  Star { name, position: Equatorial { right_ascension, declination } }
+  minutes = if reads_minutes { read_minutes(reader) } else { none }
+  Star { name, position: Equatorial { right_ascension, declination }, minutes }
+}
+
+fn read_minutes(reader: csv.Reader) -> Minutes? {
+  text = unicode.trim(try reader.get("minutes"))
+  if text.is_empty() { return none }
+  if text.to_int() is some(number) and Minutes.of(number) is some(minutes) { return minutes }
+
+  fail Mistake {
+    line: reader.line,
+    message: "'{text}' isn't a whole number of minutes from 1 to 240",
+  }
 }
 
 fn cell(reader: csv.Reader, column: Str) -> Text {

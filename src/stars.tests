@@ -1,5 +1,5 @@
-fn refusal(text: Str) -> Text {
-  _ = parse(text) catch e { return e.describe("f") }
+fn refusal(text: Str, reads_minutes: Bool = false) -> Text {
+  _ = parse(text, reads_minutes) catch e { return e.describe("f") }
   "accepted"
 }
 
@@ -98,4 +98,18 @@ test "a mistake is refused with its line" {
   expect refusal(header + "a,1,1").starts_with("f:2: '1' isn't a right ascension")
   expect refusal(header + "a,1h,99").starts_with("f:2: '99' isn't a declination")
   expect refusal(header + "a,1h").starts_with("f:2: ")
+}
+
+test "a star has its own minutes, unless they're blank or there's no such column" {
+  text = "name, Minutes ,ra,dec\na,1,1h,1\nb,,1h,1\nc, 240 ,1h,1\nd, \u{a0},1h,1"
+  expect parse(text, reads_minutes: true).map(star => star.minutes) == [1, none, 240, none]
+  expect parse("name,ra,dec\na,1h,1", reads_minutes: true)[0].minutes is none
+}
+
+test "bad minutes are refused with their line, but only if they're wanted" {
+  minutes = each("0", "241", "-5", "7.5", "10m", "1e1", "1_0", "ten", "99999999999999999999")
+  text = "name,ra,dec,minutes\na,1h,1,5\n\nb,1h,1,{minutes}"
+  expect refusal(text, reads_minutes: true)
+    == "f:4: '{minutes}' isn't a whole number of minutes from 1 to 240"
+  expect parse(text).map(star => star.minutes) == [none, none]
 }
