@@ -1,0 +1,57 @@
+import ./sketch
+
+// A wall up to 30° in the north, and open sky everywhere else.
+fn yard() -> Sketch {
+  sketch.parse("30 |        |\n 0 |#       |\n    N E S W", "yard")
+}
+
+// A wall up to 30° all the way around.
+fn well() -> Sketch {
+  sketch.parse("30 |        |\n 0 |########|\n    N E S W", "well")
+}
+
+fn south(altitudes: List<Int?>) -> List<Direction?> {
+  altitudes.map(seen => seen.map(altitude => Direction { bearing: 180 * degree, altitude }))
+}
+
+test "a window has enough unbroken minutes that are watched, clear and high enough" {
+  (low, high) = (20 * degree, 40 * degree)
+  track = south([low - 1, low, high, high, none, high, low - 1, high, high])
+  expect of(track, [yard(), well()], 2, 20).windows == [
+    [Period { first: 1, last: 3 }, Period { first: 7, last: 8 }],
+    [Period { first: 2, last: 3 }, Period { first: 7, last: 8 }],
+  ]
+
+  expect of(track, [yard(), well()], 3, 20).windows == [[Period { first: 1, last: 3 }], []]
+}
+
+test "a star that's left out gets the first reason that applies" {
+  track = south([5 * degree, 15 * degree, 15 * degree, none, 15 * degree])
+  expect of(track, [well()], 1, 0).if_left_out == :never_in_view
+  expect of(south([-1, none]), [yard()], 1, 0).if_left_out == :never_in_view
+  expect of(track, [well(), yard()], 1, 16).if_left_out == :too_low
+  expect of(track, [well(), yard()], 3, 15).if_left_out == :too_brief
+  expect of(track, [well(), yard()], 2, 15).if_left_out == :no_room
+}
+
+test "a star that's only high while it's hidden is too low" {
+  porch = sketch.parse("30 |########|\n 0 |        |\n    N E S W", "porch")
+  expect of(south([5 * degree, 40 * degree]), [porch], 1, 10).if_left_out == :too_low
+}
+
+test "the earliest and latest starts are those that a search of each minute finds" (
+  is_up: [Bool; 12],
+) {
+  minutes = each(1, 2, 3)
+  track = south(is_up.map(up => if up { some(degree) } else { none }))
+  target = of(track, [yard()], minutes, 0)
+  starts = List
+    .filled_by(13 - minutes, start => start)
+    .filter(start => is_up[start..start + minutes].all(up => up))
+
+  expect target.is_possible() == not starts.is_empty()
+  for minute in -1..15 {
+    expect target.earliest_start(0, minute) == starts.filter(start => start >= minute).min()
+    expect target.latest_start(0, minute) == starts.filter(start => start + minutes <= minute).max()
+  }
+}
