@@ -1,0 +1,32 @@
+// What a running order is made from, and the times that follow from a sequence of stars and spots.
+import ./stars { Minutes }
+import ./target { Target }
+import ./viewing { Period }
+
+// There's a target for each star, in order of preference. `move` is how long changing spots takes.
+pub data Agenda { targets: List<Target>, spot_count: Size, move: Minutes }
+
+// A star and the spot to see it from, as positions in their lists.
+pub data Stop { star: Size, spot: Size }
+
+pub data Slot { stop: Stop, period: Period }
+
+// The minutes that have to pass between a slot at one spot and a slot at another, or the same.
+pub fn Agenda.travel(self, from: Size, to: Size) -> Int {
+  if from == to { 0 } else { @move }
+}
+
+// The earliest slot for a stop that follows `before`, which is none at the start of the night.
+pub fn Agenda.slot_after(self, before: Slot?, stop: Stop) -> Slot? {
+  ready = before.map(slot => slot.period.last + 1 + @travel(slot.stop.spot, stop.spot)) else 0
+  first = try @targets[stop.star].earliest_start(stop.spot, ready)
+  Slot { stop, period: Period { first, last: first + @targets[stop.star].minutes - 1 } }
+}
+
+// Gives each stop its earliest slot, or returns none if no times would hold them in this sequence.
+// Starting later never helps, since waiting is allowed.
+pub fn Agenda.timed(self, stops: [Stop]) -> List<Slot>? {
+  var slots = List<Slot>()
+  for stop in stops { slots.push(try @slot_after(slots.last(), stop)) }
+  slots
+}

@@ -1,0 +1,85 @@
+// A plain model of the rules for a running order, which calls none of the code that finds one. It
+// makes up a short night, and says minute by minute where each star can be used.
+import random { Rng }
+import ./agenda { Agenda, Slot, Stop }
+import ./drawing { between }
+import ./target { Target }
+import ./viewing { Period }
+
+pub data Wish { minutes: Int, is_usable: List<List<Bool>> }  // by spot, and then by minute
+pub data Puzzle { wishes: List<Wish>, spot_count: Int, move: Int }
+
+// Stars come and go at a pace of their own, so some have one long window and some have many.
+pub fn Puzzle.random(edit rng: Rng, star_count: Int, night: Int) -> Puzzle {
+  spot_count = between(edit rng, 1, 3)
+  wishes = List.filled_by(star_count, _ => Wish {
+    minutes: between(edit rng, 1, 5),
+    is_usable: List.filled_by(spot_count, _ => {
+      pace = between(edit rng, 3, night)
+      var is_usable = rng.below(2) == 0
+      List.filled_by(night, _ => {
+        if rng.below(pace) == 0 { is_usable = not is_usable }
+        is_usable
+      })
+    }),
+  })
+
+  Puzzle { wishes, spot_count, move: between(edit rng, 1, 6) }
+}
+
+// Each star is written as its minutes and a strip for each spot, with an x where it can be used.
+pub fn Puzzle.drawn(move: Int, stars: [Str]) -> Puzzle {
+  wishes = stars.map(line => {
+    words = line.words().list()
+    Wish {
+      minutes: words[0].to_int() else panic("a star starts with its minutes"),
+      is_usable: words[1..].map(strip => strip.bytes.map(mark => mark == 'x')),
+    }
+  })
+
+  Puzzle { spot_count: wishes[0].is_usable.size, wishes, move }
+}
+
+pub fn Puzzle.agenda(self) -> Agenda {
+  targets = @wishes.map(wish => Target {
+    minutes: wish.minutes,
+    windows: wish.is_usable.map(strip => {
+      viewing.runs(strip).filter(period => period.minutes() >= wish.minutes)
+    }),
+    if_left_out: :no_room,
+  })
+
+  Agenda { targets, spot_count: @spot_count, move: @move }
+}
+
+// Tries each minute in turn for a stop that follows these slots.
+fn Puzzle.next_slot(self, slots: [Slot], stop: Stop) -> Slot? {
+  var ready = 0
+  if slots.last() is some(before) {
+    ready = before.period.last + 1
+    if before.stop.spot != stop.spot { ready += @move }
+  }
+
+  minutes = @wishes[stop.star].minutes
+  strip = @wishes[stop.star].is_usable[stop.spot]
+  for first in ready..=strip.size - minutes {
+    if strip[first..first + minutes].all(is_usable => is_usable) {
+      return Slot { stop, period: Period { first, last: first + minutes - 1 } }
+    }
+  }
+
+  none
+}
+
+pub fn Puzzle.timed(self, stops: [Stop]) -> List<Slot>? {
+  var slots = List<Slot>()
+  for stop in stops { slots.push(try @next_slot(slots, stop)) }
+  slots
+}
+
+// Writes each slot as its star's letter, its spot and its first minute, as in "a0@5 b1@9".
+pub fn sketched(slots: [Slot]) -> Text {
+  slots
+    .map(slot => "{Char(u8('a' + slot.stop.star))}{slot.stop.spot}@{slot.period.first}")
+    .join(" ")
+}
