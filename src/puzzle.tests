@@ -77,6 +77,44 @@ pub fn Puzzle.timed(self, stops: [Stop]) -> List<Slot>? {
   slots
 }
 
+pub fn moves_in(slots: [Slot]) -> Int {
+  var moves = 0
+  for at in 1..slots.size {
+    if slots[at].stop.spot != slots[at - 1].stop.spot { moves += 1 }
+  }
+
+  moves
+}
+
+// Every order that starts with these slots and goes on to hold all these stars.
+fn Puzzle.orders(self, slots: List<Slot>, stars: [Size]) -> List<List<Slot>> {
+  if stars.is_empty() { return [slots] }
+
+  var orders = List<List<Slot>>()
+  for star in stars {
+    for spot in 0..@spot_count {
+      if @next_slot(slots, Stop { star, spot }) is some(slot) {
+        orders.append(@orders(slots + [slot], stars.filter(other => other != star)))
+      }
+    }
+  }
+
+  orders
+}
+
+// Chooses the stars and their order as the rules say, by trying every order.
+pub fn Puzzle.best_order(self, stars: [Size]) -> List<Slot> {
+  var kept = List<Size>()
+  for star in stars {
+    if not @orders([], kept + [star]).is_empty() { kept.push(star) }
+  }
+
+  @orders([], kept).min_by(slots => {
+    ties = slots.map(slot => (slot.period.first, slot.stop.star, slot.stop.spot))
+    (moves_in(slots), slots.last()?.period.last else 0, ties)
+  }) else panic("some order holds the kept stars")
+}
+
 // Writes each slot as its star's letter, its spot and its first minute, as in "a0@5 b1@9".
 pub fn sketched(slots: [Slot]) -> Text {
   slots
