@@ -115,6 +115,20 @@ pub fn Puzzle.best_order(self, stars: [Size]) -> List<Slot> {
   }) else panic("some order holds the kept stars")
 }
 
+// Every order that putting this star in, at any place and spot, would make of these slots.
+pub fn Puzzle.insertions(self, slots: [Slot], star: Size) -> List<List<Slot>> {
+  var orders = List<List<Slot>>()
+  for at in 0..=slots.size {
+    for spot in 0..@spot_count {
+      var stops = slots.map(slot => slot.stop)
+      stops.insert(at, Stop { star, spot })
+      if @timed(stops) is some(order) { orders.push(order) }
+    }
+  }
+
+  orders
+}
+
 // Writes each slot as its star's letter, its spot and its first minute, as in "a0@5 b1@9".
 pub fn sketched(slots: [Slot]) -> Text {
   slots

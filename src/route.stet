@@ -1,0 +1,79 @@
+// An order that more stars can be put into, by changing only the times of its slots.
+import ./agenda { Agenda, Slot, Stop }
+
+// Each slot is as early as it can be. It could be put off until its entry in `latest_starts`, and
+// those after it would still fit.
+pub type Route { pub readonly slots: List<Slot>, latest_starts: List<Int> }
+
+// Some times have to hold the stops in this sequence.
+pub fn Route.new(agenda: Agenda, stops: [Stop]) -> Route {
+  slots = agenda.timed(stops) else panic("some times hold these stops")
+  var latest_starts = List.filled(stops.size, 0), end = Int.max_value()
+  for at, stop in reverse stops {
+    if stops.get(at + 1) is some(next) {
+      end = latest_starts[at + 1] - agenda.travel(stop.spot, next.spot)
+    }
+
+    latest_starts[at] = agenda.targets[stop.star].latest_start(stop.spot, end)
+      else panic("its earliest start is early enough")
+  }
+
+  Route { slots, latest_starts }
+}
+
+pub fn Route.stops(self) -> List<Stop> { @slots.map(slot => slot.stop) }
+
+// Puts the star in where it costs least. Returns false if it fits nowhere, at any spot.
+pub fn Route.add(edit self, agenda: Agenda, star: Size) -> Bool {
+  opening = @best_opening(agenda, star) else return false
+  var stops = @stops()
+  stops.insert(opening.at, opening.stop)
+  self = Route(agenda, stops)
+  true
+}
+
+// A stop that could go in before the slot `at`. Its cost is the moves that it adds, and then how
+// long it holds up the next slot or the end of the evening.
+data Opening { at: Size, stop: Stop, cost: (Int, Int) }
+
+fn Route.best_opening(self, agenda: Agenda, star: Size) -> Opening? {
+  var best: Opening? = none
+  for at in 0..=@slots.size {
+    // In a full night, this saves looking at most stars' windows.
+    if at < @slots.size and @latest_starts[at] - @free_before(at) < agenda.targets[star].minutes {
+      continue
+    }
+
+    for spot in 0..agenda.spot_count {
+      opening = @opening(agenda, at, Stop { star, spot }) else continue
+      if best is some(other) and other.cost <= opening.cost { continue }
+      best = opening
+    }
+  }
+
+  best
+}
+
+// The minute after the slot that's before this one.
+fn Route.free_before(self, at: Size) -> Int {
+  if at == 0 { 0 } else { @slots[at - 1].period.last + 1 }
+}
+
+fn Route.opening(self, agenda: Agenda, at: Size, stop: Stop) -> Opening? {
+  before = @slots[..at].last()
+  slot = try agenda.slot_after(before, stop)
+  moves_to = if before is some(last) { moves_between(last.stop, stop) } else { 0 }
+  next = @slots.get(at)
+    else return Opening { at, stop, cost: (moves_to, slot.period.last + 1 - @free_before(at)) }
+
+  ready = slot.period.last + 1 + agenda.travel(stop.spot, next.stop.spot)
+  if ready > @latest_starts[at] { return none }
+
+  moves_saved = if before is some(last) { moves_between(last.stop, next.stop) } else { 0 }
+  moves = moves_to + moves_between(stop, next.stop) - moves_saved
+  Opening { at, stop, cost: (moves, max(ready - next.period.first, 0)) }
+}
+
+fn moves_between(from: Stop, to: Stop) -> Int {
+  if from.spot == to.spot { 0 } else { 1 }
+}
