@@ -8,9 +8,11 @@ import unicode
 import ./mistake { Mistake }
 import ./night { Evening, Twilight }
 import ./report { Outing }
+import ./running_order { Rules }
 import ./sketch { Sketch }
 import ./sky { Latitude, Longitude, Place }
-import ./stars
+import ./stars { Minutes }
+import ./target { Lowest }
 
 // Finds when each star is in clear view from each spot, given a sketch of the spot's horizon.
 data Options {
@@ -23,7 +25,12 @@ data Options {
   twilight: Twilight = :nautical,  // the twilight that has to be over
   from: time.TimeOfDay?,           // when the club arrives, as in 20:00
   until: time.TimeOfDay?,          // when the club leaves, as in 01:30
+  each: Minutes?,                  // print a running order, with this long for each star
+  move: Minutes?,                  // with --each, how long changing spots takes (10 by default)
+  lowest: Lowest?,                 // with --each, how high a star has to be (10 by default)
 }
+  where each is not none or move is none, "--move needs --each",
+    each is not none or lowest is none, "--lowest needs --each"
 
 type Sketches = List<cli.File> where it.size > 0
 
@@ -35,7 +42,10 @@ Options is cli.Cli {
   zone as "--zone NAME",
   twilight as "--twilight",
   from as "--from TIME",
-  until as "--until TIME"
+  until as "--until TIME",
+  each as "--each MINUTES",
+  move as "--move MINUTES",
+  lowest as "--lowest DEGREES"
 }
 
 // Why the run can't go on, in words for the user.
@@ -71,7 +81,11 @@ fn read_outing(options: Options) -> Outing {
   clocks = tzdata.load(options.zone)
     else fail Refusal { message: "'{options.zone}' isn't a time zone, such as Europe/London" }
 
-  targets = stars.parse(read_text(options.stars)) catch Mistake(mistake) {
+  rules = options.each.map(each => {
+    Rules { each, move: options.move else 10, lowest: options.lowest else 10 }
+  })
+
+  targets = stars.parse(read_text(options.stars), rules is not none) catch Mistake(mistake) {
     fail Refusal { message: mistake.describe(options.stars.text()) }
   }
 
@@ -82,6 +96,7 @@ fn read_outing(options: Options) -> Outing {
     clocks,
     spots: read_spots(options.sketches),
     stars: targets,
+    rules,
   }
 
   outing.night.keep_hours(options.from, options.until, outing.clocks) catch _ {

@@ -3,11 +3,13 @@ import printf
 import time
 import unicode
 import zone { Zone }
+import ./agenda { Slot }
 import ./angles { Direction, degree, nearest_compass_point }
 import ./mask { Mask, Obstacle }
 import ./night { Night, Track }
 import ./picture { Album }
 import ./recommend
+import ./running_order { LeftOut, Rules }
 import ./sketch { Sketch }
 import ./stars { Star }
 import ./viewing { Period }
@@ -18,6 +20,7 @@ pub data Outing {
   clocks: Zone,
   spots: List<Sketch>,
   stars: List<Star>,
+  rules: Rules? = none,  // for a running order, if one was asked for
 }
 
 pub fn write(outing: Outing) -> Text {
@@ -29,14 +32,67 @@ pub fn write(outing: Outing) -> Text {
   }
 
   hours = watched.map(period => outing.span(period)).join(" and ")
+  sections = if outing.rules is some(rules) {
+    order_sections(outing, rules)
+  } else {
+    viewing_sections(outing)
+  }
+
+  heading + "Watching in the dark: {hours}\n\n" + sections.join("\n")
+}
+
+fn viewing_sections(outing: Outing) -> List<Text> {
   sections = [
-    heading + "Watching in the dark: {hours}\n",
     "CLEAR VIEWING PERIODS\n" + period_table(outing),
     "RECOMMENDED SPOTS\n" + recommendation_table(outing),
     "TRACKS\nCapitals are in clear view, small letters are hidden, and : is a lamp's glare.\n",
   ]
 
-  (sections + outing.spots.flat_map(spot => panoramas(outing, spot))).join("\n")
+  sections + outing.spots.flat_map(spot => panoramas(outing, spot))
+}
+
+fn order_sections(outing: Outing, rules: Rules) -> List<Text> {
+  order = running_order.plan(outing.night, outing.stars, outing.spots, rules)
+  var sections = List<Text>()
+  if not order.slots.is_empty() {
+    sections.push("RUNNING ORDER\n" + order_table(outing, order.slots, rules.move))
+  }
+
+  if not order.left_out.is_empty() {
+    sections.push("LEFT OUT\n" + left_out_table(outing, order.left_out))
+  }
+
+  if not order.is_best { sections.push("This may not be the best order.\n") }
+  sections
+}
+
+fn order_table(outing: Outing, slots: [Slot], move: Int) -> Text {
+  var rows: List<List<Text>> = [["When", "Star", "Spot", "Look", "Height"]]
+  for at, slot in slots {
+    (star, spot) = (outing.stars[slot.stop.star], outing.spots[slot.stop.spot])
+    if slots.get(at - 1) is some(before) and before.stop.spot != slot.stop.spot {
+      moving = Period { first: before.period.last + 1, last: before.period.last + move }
+      rows.push([outing.span(moving), "(move)", spot.name])
+    }
+
+    direction = outing.night.track(star.position)[slot.period.first]
+      else panic("a slot's minutes are watched")
+    rows.push([
+      outing.span(slot.period),
+      star.name,
+      spot.name,
+      nearest_compass_point(direction.bearing),
+      "{nearest_degree(direction.altitude)}°",
+    ])
+  }
+
+  unicode.format_table(rows, [:left, :left, :left, :left, :right])
+}
+
+fn left_out_table(outing: Outing, left_out: [LeftOut]) -> Text {
+  var rows: List<List<Text>> = [["Star", "Why"]]
+  for each in left_out { rows.push([outing.stars[each.star].name, each.reason.words]) }
+  unicode.format_table(rows, [])
 }
 
 fn describe_place(outing: Outing) -> Text {
@@ -126,8 +182,11 @@ fn is_up(seen: Direction?) -> Bool { seen is some(direction) and direction.altit
 fn highest_degrees(track: Track, period: Period) -> Int {
   altitudes = track[period.first..=period.last].filter_map(seen => seen?.altitude)
   highest = altitudes.max() else panic("a period's minutes are watched")
-  (highest + degree / 2) / degree
+  nearest_degree(highest)
 }
+
+// For an altitude that isn't below the horizon.
+fn nearest_degree(altitude: Int) -> Int { (altitude + degree / 2) / degree }
 
 // What takes the star out of view in the minute after a period.
 fn ending(mask: Mask, track: Track, period: Period) -> Text {
