@@ -22,6 +22,8 @@ pub fn Route.new(agenda: Agenda, stops: [Stop]) -> Route {
 }
 
 pub fn Route.stops(self) -> List<Stop> { @slots.map(slot => slot.stop) }
+pub fn Route.stars(self) -> List<Size> { @slots.map(slot => slot.stop.star) }
+pub fn Route.moves(self) -> Int { max(@slots.chunks_by(slot => slot.stop.spot).size - 1, 0) }
 
 // Puts the star in where it costs least. Returns false if it fits nowhere, at any spot.
 pub fn Route.add(edit self, agenda: Agenda, star: Size) -> Bool {
@@ -36,9 +38,10 @@ pub fn Route.add(edit self, agenda: Agenda, star: Size) -> Bool {
 // long it holds up the next slot or the end of the evening.
 data Opening { at: Size, stop: Stop, cost: (Int, Int) }
 
+// A tie goes to the later place, so that the stars that were added first are seen first.
 fn Route.best_opening(self, agenda: Agenda, star: Size) -> Opening? {
   var best: Opening? = none
-  for at in 0..=@slots.size {
+  for at in reverse 0..=@slots.size {
     // In a full night, this saves looking at most stars' windows.
     if at < @slots.size and @latest_starts[at] - @free_before(at) < agenda.targets[star].minutes {
       continue

@@ -10,7 +10,7 @@ fn filled(move: Int, stars: [Str]) -> Text {
 }
 
 test "a star can put off every slot after it, even into another window" {
-  expect filled(1, ["1 xx..xx", "1 xx..xx", "2 xx...."]) == "c0@0 b0@4 a0@5"
+  expect filled(1, ["1 xx..xx", "1 xx..xx", "2 xx...."]) == "c0@0 a0@4 b0@5"
 }
 
 test "a star goes in at another spot if there's time to get there and back" {

@@ -1,8 +1,8 @@
 // Chooses what to look at when, and from where, with one telescope.
-import ./agenda { Agenda, Slot, Stop }
+import ./agenda { Agenda, Slot }
 import ./exact
+import ./long_list
 import ./night { Night }
-import ./route { Route }
 import ./sketch { Sketch }
 import ./stars { Minutes, Star }
 import ./target { Lowest, Reason }
@@ -28,17 +28,9 @@ fn arrange(agenda: Agenda, limit: Size) -> RunningOrder {
   all_stars: List<Size> = List.filled_by(agenda.targets.size, star => star)
   possible = all_stars.filter(star => agenda.targets[star].is_possible())
   first = possible.first_items(limit)
-  stops = add_more(agenda, exact.best_stops(agenda, first), possible[first.size..])
+  stops = long_list.add_more(agenda, exact.best_stops(agenda, first), possible[first.size..])
   slots = agenda.timed(stops) else panic("some times hold the chosen stops")
   RunningOrder { slots, left_out: left_out(agenda, slots), is_best: possible.size <= limit }
-}
-
-// Puts in each of these stars that fits, going down the list. One that doesn't fit now can't fit
-// once there are more.
-fn add_more(agenda: Agenda, stops: [Stop], stars: [Size]) -> List<Stop> {
-  var route = Route(agenda, stops)
-  for star in stars { _ = route.add(agenda, star) }
-  route.stops()
 }
 
 fn left_out(agenda: Agenda, slots: [Slot]) -> List<LeftOut> {
