@@ -753,7 +753,7 @@ test "a night with no dark gets the same answer with --each" with scenarios {
   })
 }
 
-test "the plan is the model's, for any sketches, stars, place and night" (seed: u64)
+test "the plan and the order are the model's, for any sketches, stars, place and night" (seed: u64)
     with scenarios {
   set_time_limit(120s)
   var rng = random.new(seed)
@@ -763,5 +763,9 @@ test "the plan is the model's, for any sketches, stars, place and night" (seed: 
     result = run_command(world.arguments())
     expect result.exit_code == 0 and result.stderr == ""
     world.check(result.stdout)
+
+    order = run_command(world.order_arguments())
+    expect order.exit_code == 0 and order.stderr == ""
+    world.check_order(order.stdout, result.stdout)
   })
 }

@@ -5,11 +5,14 @@ import random { Rng }
 import time
 import tzdata
 import zone { Zone }
+import ./agenda { Slot, Stop }
 import ./almanac { Observer, star_slack, sun_slack }
 import ./drawing { Drawing, Ink, between, degrees_apart }
+import ./puzzle { Puzzle, Wish }
+import ./viewing { Period }
 
 data Spot { name: Text, drawing: Drawing, text: Text, sky: List<List<Ink>> }
-data Star { name: Text, ra: F64, dec: F64 }
+data Star { name: Text, ra: F64, dec: F64, minutes: Int? }
 
 // The first and the last of some minutes, counted from the start of the night.
 type Span = (Int, Int)
@@ -24,6 +27,9 @@ pub type World {
   hours: Span?,       // minutes whose times are given as --from and --until
   spots: List<Spot>,
   stars: List<Star>,
+  each: Int,
+  move: Int?,
+  lowest: Int?,
 }
 
 const zone_names: List<Text> = [
@@ -38,6 +44,10 @@ const star_names: List<Text> = ["Mira", "Mizar", "Alpha Ari", "61"]
 fn random_angle(edit rng: Rng, limit: Int) -> F64 {
   if rng.below(6) == 0 { return F64(limit * between(edit rng, -1, 1)) }
   F64(between(edit rng, -limit * 1000, limit * 1000)) / 1000.0
+}
+
+fn perhaps(edit rng: Rng, low: Int, high: Int) -> Int? {
+  if rng.below(2) == 0 { none } else { between(edit rng, low, high) }
 }
 
 // Often the evening before the clocks change.
@@ -89,13 +99,21 @@ pub fn World.random(edit rng: Rng) -> World {
       name: star_names[index],
       ra: F64(rng.below(360_000)) / 1000.0,
       dec: random_angle(edit rng, 90),
+      minutes: perhaps(edit rng, 1, 240),
     }),
+    each: between(edit rng, 1, 120),
+    move: perhaps(edit rng, 1, 60),
+    lowest: perhaps(edit rng, 0, 45),
   }
 }
 
 pub fn World.files(self) -> List<(Text, Text)> {
-  rows = @stars.map(star => "{star.name},{star.ra}d,{star.dec}\n")
-  @spots.map(spot => (spot.name, spot.text)) + [("stars", "name,ra,dec\n" + rows.join(""))]
+  rows = @stars.map(star => {
+    minutes = star.minutes.map(own => "{own}") else ""
+    "{star.name},{star.ra}d,{star.dec},{minutes}\n"
+  })
+
+  @spots.map(spot => (spot.name, spot.text)) + [("stars", "name,ra,dec,minutes\n" + rows.join(""))]
 }
 
 pub fn World.arguments(self) -> Text {
@@ -106,6 +124,13 @@ pub fn World.arguments(self) -> Text {
   }
 
   words + @spots.map(spot => spot.name).join(" ")
+}
+
+pub fn World.order_arguments(self) -> Text {
+  var words = "{@arguments()} --each {@each}"
+  if @move is some(minutes) { words.add(" --move {minutes}") }
+  if @lowest is some(degrees) { words.add(" --lowest {degrees}") }
+  words
 }
 
 // Where the star is at each minute of the night, as a bearing and an altitude.
@@ -355,13 +380,17 @@ fn World.check_course(self, course: Str, path: [(F64, F64)], watched: [Span]) ->
 fn World.check_waypoint(self, waypoint: Str, path: [(F64, F64)]) -> Int {
   (point, some(shown)) = waypoint.cut_text(" at ") else panic("a waypoint has a time")
   minute = @clock.find(shown) else panic("{shown} isn't in the night")
+  check_compass_point(point, path[minute])
+  minute
+}
+
+fn check_compass_point(point: Str, seen: (F64, F64)) {
   sixteenths = "N NNE NE ENE E ESE SE SSE S SSW SW WSW W WNW NW NNW".words().list().find(point)
     else panic("{point} isn't a compass point")
-  (bearing, altitude) = path[minute]
+  (bearing, altitude) = seen
   expect altitude > 89.9
     or degrees_apart((bearing, 0.0), (22.5 * F64(sixteenths), 0.0))
       < 11.25 + star_slack / altitude.to_radians().cos()
-  minute
 }
 
 // The track has a cell for each minute that the star is up and no others, and a cell is in capitals
@@ -384,4 +413,102 @@ fn Spot.check_track(self, cells: Set<(Int, Int)>, path: [(F64, F64)], up: [Span]
   }
 
   expect explained == cells
+}
+
+// Judges the running order by the periods in `plan`, the output without --each, which `check` has
+// judged already.
+pub fn World.check_order(self, output: Str, plan: Str) {
+  expect output.lines()[..2] == plan.lines()[..2]
+  if plan.lines().size == 2 {
+    expect output == plan
+    return
+  }
+
+  (rows, left_out) = (rows_under("RUNNING ORDER", output), rows_under("LEFT OUT", output))
+  expect output.lines().size
+    == 2 + [rows.size, left_out.size].sum(size => if size == 0 { 0 } else { size + 3 })
+
+  lowest = F64(@lowest else 10)
+  puzzle = @puzzle(plan, lowest - star_slack)
+  slots = @check_slots(rows, puzzle)
+  all_stars: List<Size> = List.filled_by(@stars.size, star => star)
+  others = all_stars.filter(star => not slots.any(slot => slot.stop.star == star))
+  expect slots.size + others.size == @stars.size
+  expect left_out.map(row => row[0]) == others.map(star => @stars[star].name)
+
+  // The rest has one right answer, unless a minute is within the almanac's slack of --lowest.
+  if puzzle != @puzzle(plan, lowest + star_slack) { return }
+  expect slots == puzzle.best_order(all_stars)
+
+  at_any_height = @puzzle(plan, -90.0)
+  for at, star in others {
+    expect left_out[at][1]
+      == if not has_a_minute(at_any_height.wishes[star]) {
+        "never in view"
+      } else if not has_a_minute(puzzle.wishes[star]) {
+        "too low"
+      } else if puzzle.insertions([], star).is_empty() {
+        "too brief"
+      } else {
+        "no room"
+      }
+  }
+}
+
+// A section with no rows mustn't be printed.
+fn rows_under(title: Str, output: Str) -> List<List<Text>> {
+  if not output.contains(title) { return [] }
+  rows = table_under(title, output)
+  expect not rows.is_empty()
+  rows
+}
+
+fn has_a_minute(wish: Wish) -> Bool { wish.is_usable.any(strip => strip.has(true)) }
+
+// A star can be used in the minutes that the plan lists, while it's at least this high.
+fn World.puzzle(self, plan: Str, lowest: F64) -> Puzzle {
+  rows = table_under("CLEAR VIEWING PERIODS", plan).filter(row => row[2] != "never")
+  wishes = @stars.map(star => {
+    path = @path(star)
+    is_usable = @spots.map(spot => {
+      listed = rows
+        .filter(row => row[0] == star.name and row[1] == spot.name)
+        .map(row => @read_span(row[2]))
+      List.filled_by(1440, minute => includes(listed, minute) and path[minute].1 >= lowest)
+    })
+
+    Wish { minutes: star.minutes else @each, is_usable }
+  })
+
+  Puzzle { wishes, spot_count: @spots.size, move: @move else 10 }
+}
+
+// Carries the order out as it's printed, and returns its slots.
+fn World.check_slots(self, rows: [List<Text>], puzzle: Puzzle) -> List<Slot> {
+  var slots = List<Slot>(), free = 0, standing_at = rows.first().map(row => row[2])
+  for at, row in rows {
+    (first, last) = @read_span(row[0])
+    if row[1] == "(move)" {
+      expect row.size == 3 and standing_at != row[2]
+      expect first == free and last - first + 1 == puzzle.move
+      expect rows.get(at + 1) is some(next) and next[1] != "(move)"
+      standing_at = row[2]
+    } else {
+      star = @stars.find_where(each => each.name == row[1]) else panic("{row[1]} isn't a star")
+      spot = @spots.find_where(each => each.name == row[2]) else panic("{row[2]} isn't a spot")
+      expect standing_at == row[2] and first >= free
+      expect last - first + 1 == puzzle.wishes[star].minutes
+      expect not puzzle.wishes[star].is_usable[spot][first..=last].has(false)
+
+      seen = @path(@stars[star])[first]
+      check_compass_point(row[3], seen)
+      expect row[4].trim_suffix("°").to_float() is some(degrees)
+        and degrees.is_near(seen.1, 0.5 + star_slack)
+      slots.push(Slot { stop: Stop { star, spot }, period: Period { first, last } })
+    }
+
+    free = last + 1
+  }
+
+  slots
 }
