@@ -42,6 +42,29 @@ awk 'BEGIN {
 plan --stars many.csv "$examples/garden.txt" "$examples/car-park.txt" > out
 [ "$(sed -n '/^RECOMMENDED/,/^TRACKS/p' out | grep -c '^Star [0-9]')" = 9000 ]
 
+# A running order for those stars has each of them once, takes under ten seconds, and is the same
+# each time.
+order_many() {
+  timeout 10 "$PROGRAM" --lon 0 --date 2027-01-08 --stars many.csv "$@" > out \
+    || { echo "the order for $* took too long, or failed"; exit 1; }
+  grep -o 'Star [0-9][0-9]*' out > named
+  [ "$(wc -l < named)" -eq 9000 ]
+  [ "$(sort -u named | wc -l)" -eq 9000 ]
+  [ "$(tail -n 1 out)" = 'This may not be the best order.' ]
+}
+
+order_many --lat 51.48 --each 5 "$examples/garden.txt" "$examples/car-park.txt"
+mv out first
+order_many --lat 51.48 --each 5 "$examples/garden.txt" "$examples/car-park.txt"
+cmp first out
+
+# A polar night can have a slot in every minute, and neither of these spots shows every star.
+printf '45 |  ##|\n 0 |  ##|\n    0 180\n' > east.txt
+printf '45 |##  |\n 0 |##  |\n    0 180\n' > west.txt
+order_many --lat 89 --each 1 --move 1 east.txt west.txt
+[ "$(grep -c '^[0-9][0-9]:' out)" = 1440 ]
+[ "$(grep -c '(move)' out)" -le 10 ]
+
 # A panorama with cells of a tenth of a degree, and a row of lamps.
 awk 'BEGIN {
   for (row = 899; row >= 0; row--) {
