@@ -16,8 +16,27 @@ pub fn Agenda.travel(self, from: Size, to: Size) -> Int {
   if from == to { 0 } else { @move }
 }
 
+// Whether the slot is as long as its star asks, and lies in one of the star's windows at its spot.
+pub spec fn Agenda.allows(self, slot: Slot) -> Bool {
+  slot.stop.star < @targets.size
+    and slot.period.last - slot.period.first + 1 == @targets[slot.stop.star].minutes
+    and @targets[slot.stop.star].allows(slot.stop.spot, slot.period.first, slot.period.last)
+}
+
+// Whether one slot is over, and so is any move after it, before the next starts.
+pub spec fn leaves_time(before: Slot, next: Slot, move: Int) -> Bool {
+  before.period.last < next.period.first
+    and (before.stop.spot == next.stop.spot or before.period.last + move < next.period.first)
+}
+
 // The earliest slot for a stop that follows `before`, which is none at the start of the night.
 pub fn Agenda.slot_after(self, before: Slot?, stop: Stop) -> Slot? {
+  claim if result is some(slot) {
+    slot.stop == stop
+      and @allows(slot)
+      and if before is some(last) { leaves_time(last, slot, @move) }
+  }
+
   ready = before.map(slot => slot.period.last + 1 + @travel(slot.stop.spot, stop.spot)) else 0
   first = try @targets[stop.star].earliest_start(stop.spot, ready)
   Slot { stop, period: Period { first, last: first + @targets[stop.star].minutes - 1 } }
@@ -26,6 +45,11 @@ pub fn Agenda.slot_after(self, before: Slot?, stop: Stop) -> Slot? {
 // Gives each stop its earliest slot, or returns none if no times would hold them in this sequence.
 // Starting later never helps, since waiting is allowed.
 pub fn Agenda.timed(self, stops: [Stop]) -> List<Slot>? {
+  claim if result is some(slots) {
+    every slot in slots { @allows(slot) }
+      and every at in 1..slots.size { leaves_time(slots[at - 1], slots[at], @move) }
+  }
+
   var slots = List<Slot>()
   for stop in stops { slots.push(try @slot_after(slots.last(), stop)) }
   slots

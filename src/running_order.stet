@@ -1,11 +1,11 @@
 // Chooses what to look at when, and from where, with one telescope.
-import ./agenda { Agenda, Slot }
+import ./agenda { Agenda, Slot, leaves_time }
 import ./exact
 import ./long_list
 import ./night { Night }
 import ./sketch { Sketch }
 import ./stars { Minutes, Star }
-import ./target { Lowest, Reason }
+import ./target { Lowest, Reason, is_usable }
 
 // The order is the very best if at most this many stars could have a slot on their own.
 const exact_limit = 12
@@ -17,6 +17,26 @@ pub data LeftOut { star: Size, reason: Reason }
 pub data RunningOrder { slots: List<Slot>, left_out: List<LeftOut>, is_best: Bool }
 
 pub fn plan(night: Night, stars: [Star], spots: [Sketch], rules: Rules) -> RunningOrder {
+  // Each slot has its star's length, and the star can be used at that spot for the whole of it.
+  claim every slot in result.slots {
+    slot.stop.star < stars.size
+      and slot.stop.spot < spots.size
+      and slot.period.last - slot.period.first + 1
+        == (stars[slot.stop.star].minutes else rules.each)
+  }
+
+  claim every slot in result.slots {
+    track = night.track(stars[slot.stop.star].position)
+    slot.period.last < track.size and every minute in slot.period.first..=slot.period.last {
+      is_usable(spots[slot.stop.spot].mask, track[minute], rules.lowest)
+    }
+  }
+
+  // Nothing overlaps, and every move has its time.
+  claim every at in 1..result.slots.size {
+    leaves_time(result.slots[at - 1], result.slots[at], rules.move)
+  }
+
   targets = stars.map(star => {
     target.of(night.track(star.position), spots, star.minutes else rules.each, rules.lowest)
   })
@@ -25,6 +45,11 @@ pub fn plan(night: Night, stars: [Star], spots: [Sketch], rules: Rules) -> Runni
 }
 
 fn arrange(agenda: Agenda, limit: Size) -> RunningOrder {
+  claim every slot in result.slots { agenda.allows(slot) }
+  claim every at in 1..result.slots.size {
+    leaves_time(result.slots[at - 1], result.slots[at], agenda.move)
+  }
+
   all_stars: List<Size> = List.filled_by(agenda.targets.size, star => star)
   possible = all_stars.filter(star => agenda.targets[star].is_possible())
   first = possible.first_items(limit)

@@ -21,8 +21,31 @@ pub data Target {
   windows: List<List<Period>>,  // for each spot, the periods that could hold the slot, in order
   if_left_out: Reason,
 }
+  where every periods in windows {
+    every window in periods { window.last - window.first + 1 >= minutes }
+  }
+
+// Whether the minute is watched, and the star is in clear view and at least this many degrees high.
+pub spec fn is_usable(mask: Mask, seen: Direction?, lowest: Int) -> Bool {
+  seen is some(direction) and mask.view(direction) == :clear and direction.altitude >= lowest * 3600
+}
+
+// Whether the minutes from `first` to `last` are all in one of the windows at this spot.
+pub spec fn Target.allows(self, spot: Int, first: Int, last: Int) -> Bool {
+  0 <= spot < @windows.size
+    and any window in @windows[spot] { window.first <= first and last <= window.last }
+}
 
 pub fn of(track: [Direction?], spots: [Sketch], minutes: Minutes, lowest: Lowest) -> Target {
+  claim result.minutes == minutes and result.windows.size == spots.size
+  claim every spot, periods in result.windows {
+    every window in periods {
+      window.last < track.size and every minute in window.first..=window.last {
+        is_usable(spots[spot].mask, track[minute], lowest)
+      }
+    }
+  }
+
   usable = spots.map(spot => usable_periods(spot.mask, track, lowest))
   windows = usable.map(periods => periods.filter(period => period.minutes() >= minutes))
   if_left_out: Reason = if windows.any(periods => not periods.is_empty()) {
@@ -40,6 +63,11 @@ pub fn of(track: [Direction?], spots: [Sketch], minutes: Minutes, lowest: Lowest
 
 // When the star is both in clear view and high enough.
 fn usable_periods(mask: Mask, track: [Direction?], lowest: Lowest) -> List<Period> {
+  claim every period in result {
+    period.last < track.size
+      and every minute in period.first..=period.last { is_usable(mask, track[minute], lowest) }
+  }
+
   runs(track.map(seen => {
     seen is some(direction)
       and direction.altitude >= lowest * degree
@@ -52,6 +80,10 @@ pub fn Target.is_possible(self) -> Bool { @windows.any(periods => not periods.is
 
 // The first minute at which its slot could start at this spot, once the telescope is `ready` there.
 pub fn Target.earliest_start(self, spot: Size, ready: Int) -> Int? {
+  claim if result is some(first) {
+    first >= ready and @allows(spot, first, first + @minutes - 1)
+  }
+
   windows = @windows[spot]
   window = try windows.get(windows.partition_point(each => each.last + 1 - @minutes < ready))
   max(window.first, ready)
