@@ -16,6 +16,11 @@ pub data Rules { each: Minutes, move: Minutes, lowest: Lowest }
 pub data LeftOut { star: Size, reason: Reason }
 pub data RunningOrder { slots: List<Slot>, left_out: List<LeftOut>, is_best: Bool }
 
+// How many times the star is in the order or among those left out.
+spec fn RunningOrder.mentions(self, star: Int) -> Int {
+  @slots.count(slot => slot.stop.star == star) + @left_out.count(each => each.star == star)
+}
+
 pub fn plan(night: Night, stars: [Star], spots: [Sketch], rules: Rules) -> RunningOrder {
   // Each slot has its star's length, and the star can be used at that spot for the whole of it.
   claim every slot in result.slots {
@@ -37,6 +42,8 @@ pub fn plan(night: Night, stars: [Star], spots: [Sketch], rules: Rules) -> Runni
     leaves_time(result.slots[at - 1], result.slots[at], rules.move)
   }
 
+  claim every star in 0..stars.size { result.mentions(star) == 1 }
+
   targets = stars.map(star => {
     target.of(night.track(star.position), spots, star.minutes else rules.each, rules.lowest)
   })
@@ -50,6 +57,8 @@ fn arrange(agenda: Agenda, limit: Size) -> RunningOrder {
     leaves_time(result.slots[at - 1], result.slots[at], agenda.move)
   }
 
+  claim every star in 0..agenda.targets.size { result.mentions(star) == 1 }
+
   all_stars: List<Size> = List.filled_by(agenda.targets.size, star => star)
   possible = all_stars.filter(star => agenda.targets[star].is_possible())
   first = possible.first_items(limit)
@@ -59,10 +68,21 @@ fn arrange(agenda: Agenda, limit: Size) -> RunningOrder {
 }
 
 fn left_out(agenda: Agenda, slots: [Slot]) -> List<LeftOut> {
+  claim every star in 0..agenda.targets.size {
+    slots.count(slot => slot.stop.star == star) + result.count(each => each.star == star) == 1
+  }
+
   var others = List<LeftOut>()
   for star, each in agenda.targets {
-    if not slots.any(slot => slot.stop.star == star) {
-      others.push(LeftOut { star, reason: each.if_left_out })
+    invariant every other in others { other.star < star }
+    invariant every done in 0..star {
+      slots.count(slot => slot.stop.star == done) + others.count(other => other.star == done) == 1
+    }
+
+    match slots.count(slot => slot.stop.star == star) {
+      0 => others.push(LeftOut { star, reason: each.if_left_out })
+      1 => {}
+      else => panic("no star is chosen twice")
     }
   }
 
