@@ -689,6 +689,16 @@ test "an order for more than 12 possible stars says that it may not be the best"
   })
 }
 
+test "the limit is 12 stars, and one that couldn't have a slot doesn't count" with scenarios {
+  with_tool(() => {
+    stars = List.filled_by(13, index => "Star {index},{index}h,80\n")
+    (header, options) = ("name,ra,dec\nCanopus,6.4h,-52.7\n", "--date 2027-01-08 --each 10 field")
+    expect order_for(header + stars[..12].join(""), options).ends_with("never in view\n")
+    expect order_for(header + stars.join(""), options)
+      .ends_with("never in view\n\nThis may not be the best order.\n")
+  })
+}
+
 test "there's no running order if no star can have a slot" with scenarios {
   star_list = """
     name,ra,dec
