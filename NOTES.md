@@ -60,24 +60,8 @@
 
 ### The running order
 
-- `--each` prints a running order in place of the periods, recommendations and tracks.
-- A star gets at most one slot, at one spot, which needn't be its recommended one. Its length is
-  the star's `minutes`, or `--each` if that's blank. Throughout it, the star is in clear view, in
-  the watched hours, and at least `--lowest` degrees high, which is 10 by default.
-- Changing spots takes `--move` minutes, which is 10 by default. The first spot needs no move.
-- Going down the list, a star is kept if some order holds it together with all those kept above it.
-  Of the orders that hold those, the one with the fewest moves wins, and then the one that ends
-  earliest.
-- That's exact when at most 12 stars could have a slot on their own. With more, the first 12 of
-  those are kept or left out in the same way, no star is left out that could be put in by changing
-  only the other slots' times, and moves are still few. The output then ends with
-  `This may not be the best order.`
-- Every other star is listed as `never in view`, `too low`, `too brief` or `no room`, whichever
-  applies first.
-- Minutes are whole numbers from 1 to 240, and `--lowest` is whole, from 0 to 89. `--move` and
-  `--lowest` are refused without `--each`.
-- Orders that tie are settled at the first slot that differs: the earlier start wins, then the star
-  higher in the list, then the spot that was given first.
+- Within the limit of 12, orders that tie are settled at the first slot that differs: the earlier
+  start wins, then the star higher in the list, then the spot that was given first.
 - The same input always gives the same order, however long the list is.
 - Slots and moves are in real minutes, even while the clocks change. A move starts straight after
   the slot before, and needn't be in the dark. Any waiting comes after it.
@@ -86,4 +70,4 @@
 - Stars that are left out are in the list's order, and only watched minutes count for the reason.
 - A section with no rows isn't printed, and the exit is still 0.
 - With `--each`, a bad `minutes` value is refused with its line, even if its star is never in view
-  or the night has no dark. Without it, that column isn't read.
+  or the night has no dark.

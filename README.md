@@ -2,7 +2,8 @@
 
 Reads a text panorama of the roofs, trees and lamps around each observing spot, and follows your
 stars across it, minute by minute, for one place and night. It lists the clear viewing periods,
-recommends a spot for each star and draws the tracks on the panoramas.
+recommends a spot for each star and draws the tracks on the panoramas. With `--each`, it gives the
+evening a running order instead.
 
     stet build
     tmp/main --stars examples/stars.csv --lat 51.48 --lon -0.1 --date 2027-01-08 \
@@ -42,11 +43,47 @@ are hidden. The recommended spot has the most clear minutes.
 | `--zone` | The time zone for all times. The default is UTC. |
 | `--twilight` | `civil`, `nautical` (the default) or `astronomical`: the Sun has to be 6°, 12° or 18° down. |
 | `--from`, `--until` | When the club is out, as in `--from 21:00 --until 01:30`. A night runs from the Sun's noon to the next, which may not be 12:00. |
+| `--each` | Prints a running order, with this many minutes for each star, from 1 to 240. |
+| `--move` | The minutes that changing spots takes, from 1 to 240. The default is 10. It needs `--each`. |
+| `--lowest` | How many degrees high a star has to be for its slot, from 0 to 89. The default is 10. It needs `--each`. |
 
 An option that's given twice is refused, so put all your stars in one list.
 
 It exits with 0 after a plan, 2 for a mistake in an option or a file, and 3 if output was lost. If
 its reader goes away, as with `| head`, it ends quietly with 141.
+
+## A running order
+
+For one telescope, `--each` says what to look at when, and when to move, in place of the periods,
+recommendations and tracks. Adding `--from 20:00 --until 21:00 --each 10` to the first command gives:
+
+    RUNNING ORDER
+    When         Star        Spot    Look  Height
+    20:00-20:09  Betelgeuse  Garden  SE       34°
+    20:10-20:19  Pleiades    Garden  SSE      62°
+    20:20-20:29  Polaris     Garden  N        52°
+    20:30-20:39  Sirius      Garden  SE       11°
+
+    LEFT OUT
+    Star     Why
+    Vega     too brief
+    Canopus  never in view
+
+- **Slots.** A star gets at most one, at one spot, which needn't be its recommended one. Throughout
+  it, the star is in clear view there, in the watched hours, and at least `--lowest` high.
+- **Moves.** Changing spots has a `(move)` row, which names the spot to go to. The first spot needs
+  no move.
+- **Which stars.** Put your list in order of preference. Going down it, a star is kept if some order
+  holds it together with all those kept above it.
+- **Which order.** The one with the fewest moves, and then the one that ends earliest.
+- **Left out.** Every other star has the first reason that applies: `never in view` at any spot,
+  `too low` whenever it's in view, `too brief` for a whole slot at any spot, or `no room`.
+
+**That choice is exact when at most 12 stars could have a slot on their own.** With more, the output
+ends with `This may not be the best order.` The first 12 of those are still kept or left out as
+above, and no star is left out that could be put in anywhere, at any spot, by changing only the
+other slots' times. Moves are few, but may not be the fewest, and a star after those 12 may be left
+out though another order would hold it.
 
 ## A sketch
 
@@ -88,6 +125,9 @@ A CSV file with the columns `name`, `ra` and `dec`, for J2000, like examples/sta
 ascension looks like `06:45:09`, `6h45m09s`, `6.7525h` or `101.29d`, and a declination like
 `-16:42:58` or `-16.716`.
 
+An optional `minutes` column gives a star its own length in a running order, as a whole number from
+1 to 240. A blank means `--each`. Without `--each`, the column is ignored.
+
 Precession is applied. Refraction isn't, so a star really looks up to half a degree higher at the
 horizon, and a tenth of a degree at 10°. Nor are the stars' own motions, or moonlight.
 
@@ -127,12 +167,23 @@ it's accepted:
   just the cells that it passes through, and changes no earlier track. That letter is a capital
   just where the cell is open.
 
+**A running order,** however long the list is, given the masks and each star's directions:
+
+- Each slot is as long as its star's minutes, or else `--each`. At every minute of it, the star is
+  watched, in clear view at that spot, and at least `--lowest` high.
+- Each slot is over before the next starts, with at least `--move` minutes between them if the spot
+  changes.
+
+An empty order would meet those too. Which stars are kept, and in what order, is only tested.
+
 The proofs stop at these values. Turning them into lines of text is only tested.
 
 ### Checked at run time
 
 A mask starts at the horizon, has its rows in order, and has a cell for each column in each row.
-Every bearing and altitude is in range. If one of those failed, the command would stop with a panic.
+Every bearing and altitude is in range. No star has two slots, and given that, it's proved that each
+is in the running order or among those left out, just once. If one of those checks failed, the
+command would stop with a panic.
 
 ### Only tested
 
@@ -154,5 +205,13 @@ Every bearing and altitude is in range. If one of those failed, the command woul
   the club's hours. It checks each minute of the list, that the recommendation follows from the
   list, and that each cell of each picture agrees with the list and the sketch. A minute when the
   star or the Sun is as near an edge as those formulas differ may go either way.
-- **Large input,** by test/run.sh: 9,000 stars, a sketch of 3,600 by 900 cells, and rows that are
-  full of lamps.
+- **Which stars a running order keeps, and their order,** so also that none is left out for one
+  lower in the list. Generated nights with up to six stars are compared with trying every order
+  (src/puzzle.tests), and a few examples have 12 or more.
+- **Long lists,** with a lower limit in place of 12: that the first stars are chosen as in a short
+  list, and that none that's left out could be put in. Over 100 generated nights of ten stars, the
+  moves add up to no more than a tenth above the fewest that would hold the same stars.
+- **The printed running order,** with its moves, directions and reasons. The model of the whole
+  command carries it out row by row, and compares it with trying every order.
+- **Large input,** by test/run.sh: 9,000 stars, a running order for them in under ten seconds, a
+  sketch of 3,600 by 900 cells, and rows that are full of lamps.
