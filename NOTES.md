@@ -1,5 +1,14 @@
 # Notes
 
+## Open questions
+
+- Should a set time put a star ahead of those above it in the list? It doesn't, since that would
+  break rule 12. So a highlight is left out if the stars above it need its time, and so is the lower
+  of two whose times clash. To be surest of a highlight, put it at the top of the list.
+- Should a star that can't be seen at its set time have a reason of its own? The four reasons are
+  still judged over all the watched hours, so one that could have had a slot at another time is
+  `no room`, even if it's hidden or too low at its own, or that's outside the watched hours.
+
 ## Rules that must always hold
 
 1. I'm never told that a star is in view at a sampled minute when it's behind a wall or branches, in
@@ -7,7 +16,8 @@
 2. The left and right edges of my panorama join: every bearing is in exactly one column, with no gap
    and no column counted twice.
 3. Open sky counts as open, even beneath an overhang: every clear minute of the night is in the
-   list of periods, and can be used for a slot if the star is high enough.
+   list of periods, and can be used for a slot if the star is high enough and isn't set for another
+   time.
 4. The stars are where the real sky has them, for my place and my night.
 5. The spot that's recommended shows the star, and no other spot shows it for longer.
 6. The picture agrees with the list, and no track hides another.
@@ -19,6 +29,8 @@
     throughout its slot, nothing overlaps, and every move has its time.
 11. Every star in my list appears exactly once, in the running order or among those left out.
 12. Within the limit of 12, a star is never left out for the sake of one lower in my list.
+13. A star with a time never has a slot that starts at any other.
+14. A list with no times in it gives the same answer as one with no `at` column.
 
 ## Other rules
 
@@ -69,5 +81,12 @@
   the 16 compass points and the nearest degree, at the slot's first minute.
 - Stars that are left out are in the list's order, and only watched minutes count for the reason.
 - A section with no rows isn't printed, and the exit is still 0.
-- With `--each`, a bad `minutes` value is refused with its line, even if its star is never in view
-  or the night has no dark.
+- With `--each`, a bad `minutes` or `at` value is refused with its line, even if its star is never
+  in view or the night has no dark.
+- If `--move` and `--lowest` are both given without `--each`, the refusal names only one.
+- A set time has one or two digits for the hour and two for the minute, so `24:00`, `21:5` and
+  `21:30:00` are refused. Spaces at its ends don't count.
+- A set time that's shown twice means the first, even if only the second is watched.
+- A night lasts 24 hours, so when the clocks go back, they never show some times near its noon.
+  Those are refused as set times, like the ones that are skipped when they go forward.
+- A star that can't have a slot at its set time doesn't count toward the limit of 12.
