@@ -85,14 +85,16 @@ fn read_outing(options: Options) -> Outing {
     Rules { each, move: options.move else 10, lowest: options.lowest else 10 }
   })
 
-  targets = stars.parse(read_text(options.stars), rules is not none) catch Mistake(mistake) {
+  place = Place { latitude: options.latitude, longitude: options.longitude }
+  tonight = night.of(options.date, place, clocks, options.twilight)
+  for_order = rules.map(_ => tonight.dial(clocks))
+  targets = stars.parse(read_text(options.stars), for_order) catch Mistake(mistake) {
     fail Refusal { message: mistake.describe(options.stars.text()) }
   }
 
-  place = Place { latitude: options.latitude, longitude: options.longitude }
   var outing = Outing {
     date: options.date,
-    night: night.of(options.date, place, clocks, options.twilight),
+    night: tonight,
     clocks,
     spots: read_spots(options.sketches),
     stars: targets,

@@ -735,6 +735,42 @@ test "bad minutes are refused with their line, but ignored without --each" with 
   })
 }
 
+test "a bad time is refused with its line, even with no dark, but ignored without --each"
+    with scenarios {
+  with_tool(() => {
+    tonight = "--date 2027-01-08 --from 21:00 --until 22:00 garden"
+    expect order_for("name,ra,dec,at\nSirius,06:45:08.9,-16:42:58,9pm\n", tonight)
+      == order_for("name,ra,dec\nSirius,06:45:08.9,-16:42:58\n", tonight)
+
+    write_file(
+      "stars",
+      """
+        name,ra,dec,at
+        Castor,07:34:36,+31:53:18,21:00
+        Sirius,06:45:08.9,-16:42:58,
+        Pleiades,03:47:24,+24:07:00,9pm
+        """,
+    )
+
+    for night in ["--date 2027-01-08", "--date 2027-06-21 --twilight astronomical"] {
+      expect refusal("{london} --zone Europe/London {night} --each 10 garden")
+        == "horizon: stars:4: '9pm' isn't a time on the 24-hour clock, such as 21:30\n"
+    }
+  })
+}
+
+test "a time that the clocks skip is refused with its line, even with no dark" with scenarios {
+  with_tool(() => {
+    star_list = "name,ra,dec,at\nCastor,07:34:36,+31:53:18,\nMizar,13:23:56,+54:55:31,01:30\n"
+    expect order_for(star_list, "--date 2027-03-27 garden").contains("CLEAR VIEWING PERIODS")
+
+    for place in [london, "--stars stars --lat 89 --lon 0"] {
+      expect refusal("{place} --zone Europe/London --date 2027-03-27 --each 10 garden")
+        == "horizon: stars:3: the clocks never show 01:30 that night\n"
+    }
+  })
+}
+
 test "the options for a running order are refused by name if they're bad or alone" with scenarios {
   with_tool(() => {
     tonight = "{greenwich} --date 2027-01-08 yard field"

@@ -151,6 +151,16 @@ fn last_showing(shown: [SecondOfDay], wanted: SecondOfDay) -> Int {
   shown.size - 1 - from_end
 }
 
+// What the clocks show at each minute of a night.
+pub type Dial { shown: List<SecondOfDay> }
+
+pub fn Night.dial(self, clocks: Zone) -> Dial {
+  Dial { shown: List.filled_by(@is_watched.size, minute => time_shown(clocks, @moment(minute))) }
+}
+
+// Returns none if the clocks never show this time that night.
+pub fn Dial.first_minute(self, clock: time.TimeOfDay) -> Size? { @shown.find(second_of_day(clock)) }
+
 pub fn Night.moment(self, minute: Int) -> Moment { @start + 1m * minute }
 
 // Where a star is at each minute of a night, or none for a minute that isn't watched.

@@ -1,24 +1,28 @@
 // Reads the list of targets, which is a CSV file with the columns name, ra and dec, and perhaps
-// minutes.
+// minutes and at.
 import csv
+import time
 import unicode
 import ./mistake { Mistake }
+import ./night { Dial }
 import ./sky { Equatorial }
 
 // How long a slot or a move takes.
 pub type Minutes = Int where 1 <= it <= 240, "has to be from 1 to 240"
 
-// `position` is for J2000. `minutes` is the length of its slot, if it has one of its own.
-pub data Star { name: Text, position: Equatorial, minutes: Minutes? = none }
+// `position` is for J2000. `minutes` is the length of its slot, if it has one of its own, and `at`
+// is the minute of the night when that has to start, if it has a set time.
+pub data Star { name: Text, position: Equatorial, minutes: Minutes? = none, at: Size? = none }
 
-// Only a running order has a use for minutes, so any other plan ignores whatever is in that column.
-pub fn parse(text: Str, reads_minutes: Bool = false) -> List<Star> {
-  read_rows(text, reads_minutes) catch csv.ParseError(e) {
+// Only a running order has a use for minutes and times, and it gives its night's dial to read the
+// times by. Any other plan ignores whatever is in those columns.
+pub fn parse(text: Str, for_order: Dial? = none) -> List<Star> {
+  read_rows(text, for_order) catch csv.ParseError(e) {
     fail Mistake { line: e.line, message: "{e.kind.message()}" }
   }
 }
 
-fn read_rows(text: Str, reads_minutes: Bool) -> List<Star> {
+fn read_rows(text: Str, for_order: Dial?) -> List<Star> {
   var reader = csv.named_reader(text, ',')
   reader.rename_columns(name => name.trim().lower_ascii())
   if not ["name", "ra", "dec"].all(column => reader.names.has(column)) {
@@ -30,7 +34,7 @@ fn read_rows(text: Str, reads_minutes: Bool) -> List<Star> {
 
   var stars = List<Star>(), names = Set<Text>()
   while reader.next() {
-    star = read_star(reader, reads_minutes)
+    star = read_star(reader, for_order)
     if not names.add(unicode.nfc(star.name)) {
       fail Mistake { line: reader.line, message: "'{star.name}' is listed twice" }
     }
@@ -45,7 +49,7 @@ fn read_rows(text: Str, reads_minutes: Bool) -> List<Star> {
   stars
 }
 
-fn read_star(reader: csv.Reader, reads_minutes: Bool) -> Star {
+fn read_star(reader: csv.Reader, for_order: Dial?) -> Star {
   line = reader.line
   (name, ra, dec) = (cell(reader, "name"), cell(reader, "ra"), cell(reader, "dec"))
   if name.is_empty() { fail Mistake { line, message: "the star's name is missing" } }
@@ -60,8 +64,9 @@ fn read_star(reader: csv.Reader, reads_minutes: Bool) -> Star {
     message: "'{dec}' isn't a declination from -90 to 90, such as -16:42:58 or -16.716",
   }
 
-  minutes = if reads_minutes { read_minutes(reader) } else { none }
-  Star { name, position: Equatorial { right_ascension, declination }, minutes }
+  position = Equatorial { right_ascension, declination }
+  dial = for_order else return Star { name, position }
+  Star { name, position, minutes: read_minutes(reader), at: read_set_time(reader, dial) }
 }
 
 fn read_minutes(reader: csv.Reader) -> Minutes? {
@@ -73,6 +78,25 @@ fn read_minutes(reader: csv.Reader) -> Minutes? {
     line: reader.line,
     message: "'{text}' isn't a whole number of minutes from 1 to 240",
   }
+}
+
+fn read_set_time(reader: csv.Reader, dial: Dial) -> Size? {
+  line = reader.line
+  text = unicode.trim(try reader.get("at"))
+  if text.is_empty() { return none }
+
+  clock = parse_clock(text)
+    else fail Mistake { line, message: "'{text}' isn't a time on the 24-hour clock, such as 21:30" }
+  minute = dial.first_minute(clock)
+    else fail Mistake { line, message: "the clocks never show {text} that night" }
+  minute
+}
+
+// Reads 21:30, 00:15 or 0:15.
+fn parse_clock(text: Str) -> time.TimeOfDay? {
+  (hour, some(minute)) = text.cut(':') else return none
+  if hour.size > 2 or minute.size != 2 { return none }
+  time.TimeOfDay.of(try hour.parse_digits(10), try minute.parse_digits(10), 0)
 }
 
 fn cell(reader: csv.Reader, column: Str) -> Text {

@@ -1,5 +1,16 @@
-fn refusal(text: Str, reads_minutes: Bool = false) -> Text {
-  _ = parse(text, reads_minutes) catch e { return e.describe("f") }
+import tzdata
+import ./night
+import ./sky { Place }
+
+// For a night at Greenwich, which starts at 12:00 GMT.
+fn dial_of(date: Str = "2027-01-08") -> Dial {
+  clocks = tzdata.load("Europe/London") else panic("that's a zone")
+  day = time.Date.parse(date) else panic("that's a date")
+  night.of(day, Place { latitude: 51.48, longitude: 0.0 }, clocks, :nautical).dial(clocks)
+}
+
+fn refusal(text: Str, for_order: Dial? = none) -> Text {
+  _ = parse(text, for_order) catch e { return e.describe("f") }
   "accepted"
 }
 
@@ -102,14 +113,71 @@ test "a mistake is refused with its line" {
 
 test "a star has its own minutes, unless they're blank or there's no such column" {
   text = "name, Minutes ,ra,dec\na,1,1h,1\nb,,1h,1\nc, 240 ,1h,1\nd, \u{a0},1h,1"
-  expect parse(text, reads_minutes: true).map(star => star.minutes) == [1, none, 240, none]
-  expect parse("name,ra,dec\na,1h,1", reads_minutes: true)[0].minutes is none
+  expect parse(text, for_order: dial_of()).map(star => star.minutes) == [1, none, 240, none]
+  expect parse("name,ra,dec\na,1h,1", for_order: dial_of())[0].minutes is none
 }
 
 test "bad minutes are refused with their line, but only if they're wanted" {
   minutes = each("0", "241", "-5", "7.5", "10m", "1e1", "1_0", "ten", "99999999999999999999")
   text = "name,ra,dec,minutes\na,1h,1,5\n\nb,1h,1,{minutes}"
-  expect refusal(text, reads_minutes: true)
+  expect refusal(text, for_order: dial_of())
     == "f:4: '{minutes}' isn't a whole number of minutes from 1 to 240"
   expect parse(text).map(star => star.minutes) == [none, none]
+}
+
+test "a set time is a minute of the night, unless it's blank or there's no such column" {
+  text = "name, At ,ra,dec\na,21:30,1h,1\nb,,1h,1\nc, 00:15 ,1h,1\nd,0:15,1h,1\ne, \u{a0},1h,1"
+  expect parse(text, for_order: dial_of()).map(star => star.at) == [570, none, 735, 735, none]
+  expect parse("name,ra,dec\na,1h,1", for_order: dial_of())[0].at is none
+}
+
+test "every time that a night shows is read as its first showing, and any other is refused" {
+  (date, hours) = each(
+    ("2027-01-08", "12 13 14 15 16 17 18 19 20 21 22 23 0 1 2 3 4 5 6 7 8 9 10 11"),
+    ("2027-03-27", "12 13 14 15 16 17 18 19 20 21 22 23 0 2 3 4 5 6 7 8 9 10 11 12"),
+    ("2027-10-30", "13 14 15 16 17 18 19 20 21 22 23 0 1 1 2 3 4 5 6 7 8 9 10 11"),
+  )
+
+  dial = dial_of(date)
+  for hour in 0..24 {
+    for minute in 0..60 {
+      clock = "{hour}:{minute.zero_pad(2)}"
+      text = "name,ra,dec,at\na,1h,1,{clock}"
+      if hours.words().list().find("{hour}") is some(hours_gone) {
+        expect parse(text, for_order: dial)[0].at == 60 * hours_gone + minute
+      } else {
+        expect refusal(text, for_order: dial) == "f:2: the clocks never show {clock} that night"
+      }
+    }
+  }
+}
+
+test "a bad time is refused with its line, but only if it's wanted" {
+  clock = each(
+    "9pm",
+    "9:30pm",
+    "21",
+    "2130",
+    "21.30",
+    "21:",
+    ":30",
+    "21:5",
+    "21:300",
+    "021:30",
+    "24:00",
+    "21:60",
+    "21:30:00",
+    "21:30 GMT",
+    "21: 3",
+    "+1:30",
+    "-0:30",
+    "1:+3",
+    "1:-0",
+    "٩:30",
+  )
+
+  text = "name,ra,dec,at\na,1h,1,21:30\n\nb,1h,1,{clock}"
+  expect refusal(text, for_order: dial_of())
+    == "f:4: '{clock}' isn't a time on the 24-hour clock, such as 21:30"
+  expect parse(text).map(star => star.at) == [none, none]
 }
