@@ -45,7 +45,13 @@ pub fn plan(night: Night, stars: [Star], spots: [Sketch], rules: Rules) -> Runni
   claim every star in 0..stars.size { result.mentions(star) == 1 }
 
   targets = stars.map(star => {
-    target.of(night.track(star.position), spots, star.minutes else rules.each, rules.lowest)
+    target.of(
+      night.track(star.position),
+      spots,
+      star.minutes else rules.each,
+      rules.lowest,
+      star.at,
+    )
   })
 
   arrange(Agenda { targets, spot_count: spots.size, move: rules.move }, exact_limit)

@@ -36,7 +36,14 @@ pub spec fn Target.allows(self, spot: Int, first: Int, last: Int) -> Bool {
     and any window in @windows[spot] { window.first <= first and last <= window.last }
 }
 
-pub fn of(track: [Direction?], spots: [Sketch], minutes: Minutes, lowest: Lowest) -> Target {
+// `at` is the minute when its slot has to start, if it has a set time.
+pub fn of(
+  track: [Direction?],
+  spots: [Sketch],
+  minutes: Minutes,
+  lowest: Lowest,
+  at: Size? = none,
+) -> Target {
   claim result.minutes == minutes and result.windows.size == spots.size
   claim every spot, periods in result.windows {
     every window in periods {
@@ -58,7 +65,15 @@ pub fn of(track: [Direction?], spots: [Sketch], minutes: Minutes, lowest: Lowest
     :never_in_view
   }
 
-  Target { minutes, windows, if_left_out }
+  first = at else return Target { minutes, windows, if_left_out }
+  slot = Period { first, last: first + minutes - 1 }
+  Target { minutes, windows: windows.map(periods => narrowed(periods, slot)), if_left_out }
+}
+
+// A set time leaves a spot one window at most, which is the slot itself.
+fn narrowed(windows: [Period], slot: Period) -> List<Period> {
+  is_held = windows.any(window => window.first <= slot.first and slot.last <= window.last)
+  if is_held { [slot] } else { [] }
 }
 
 // When the star is both in clear view and high enough.

@@ -34,6 +34,36 @@ test "a star that's left out gets the first reason that applies" {
   expect of(track, [well(), yard()], 2, 15).if_left_out == :no_room
 }
 
+test "a set time leaves just its own slot, at each spot that shows the star throughout" {
+  (low, high) = (20 * degree, 40 * degree)
+  track = south([low - 1, low, high, high, high, none, high, high])
+  (at, is_in_yard, is_in_well) = each(
+    (0, false, false),
+    (1, true, false),
+    (2, true, true),
+    (3, true, true),
+    (4, false, false),
+    (5, false, false),
+    (6, true, true),
+    (7, false, false),
+  )
+
+  slot = Period { first: at, last: at + 1 }
+  target = of(track, [yard(), well()], 2, 20, at)
+  expect target.windows[0] == if is_in_yard { [slot] } else { [] }
+  expect target.windows[1] == if is_in_well { [slot] } else { [] }
+  expect target.is_possible() == is_in_yard
+}
+
+test "a set time doesn't change the reason that a star is left out" {
+  track = south([5 * degree, 15 * degree, 15 * degree, none, 15 * degree])
+  at = each(0..5)
+  expect of(track, [well()], 1, 0, at).if_left_out == :never_in_view
+  expect of(track, [well(), yard()], 1, 16, at).if_left_out == :too_low
+  expect of(track, [well(), yard()], 3, 15, at).if_left_out == :too_brief
+  expect of(track, [well(), yard()], 2, 15, at).if_left_out == :no_room
+}
+
 test "a star that's only high while it's hidden is too low" {
   porch = sketch.parse("30 |########|\n 0 |        |\n    N E S W", "porch")
   expect of(south([5 * degree, 40 * degree]), [porch], 1, 10).if_left_out == :too_low
