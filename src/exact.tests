@@ -28,6 +28,17 @@ test "a tie goes to the earlier start, then the higher star, then the first spot
   expect best(1, ["1 ..x x..", "1 x.. ..x"]) == "a1@0 b1@2"
 }
 
+test "a star with a set time takes the spot that saves a move, or waits after one" {
+  expect best(1, ["1@3 xxxxxx xxxxxx", "1 ...... xxxxxx"]) == "b1@0 a1@3"
+  expect best(2, ["1@5 xxxxxx ......", "1 ...... xxxxxx"]) == "b1@0 a0@5"
+}
+
+test "of two set times that leave no time for a move, the higher star's is kept" {
+  stars = ["1@3 xxxx ....", "1@0 .... xxxx"]
+  expect best(2, stars) == "b1@0 a0@3"
+  expect best(3, stars) == "a0@3"
+}
+
 test "twelve stars can need a move between each, back to a spot that was left" {
   strips = List.filled_by(12, star => {
     once = ".".repeat(22 - 2 * star) + "x" + ".".repeat(2 * star)
@@ -45,9 +56,11 @@ test "no stars, or none that can be used, give an empty order" {
 
 test "the order is the one that trying every order finds" (seed: u64) {
   var rng = random.new(seed)
+  has_times = each(false, true)
   for _ in 0..5 {
     stars: List<Size> = List.filled_by(between(edit rng, 1, 6), star => star)
-    puzzle = Puzzle.random(edit rng, stars.size, between(edit rng, 5, 24))
+    var puzzle = Puzzle.random(edit rng, stars.size, between(edit rng, 5, 24))
+    if has_times { puzzle.set_times(edit rng) }
     agenda = puzzle.agenda()
     expect agenda.timed(best_stops(agenda, stars)) == puzzle.best_order(stars)
   }

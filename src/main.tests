@@ -911,6 +911,15 @@ test "a set time means its first showing, even if only the second is watched" wi
   })
 }
 
+test "a column of blank times changes nothing, in a short list or a long one" with scenarios {
+  rows = List.filled_by(each(8, 40), index => "Star {index},{index * 7 % 24}h,{index * 13 % 70}")
+  options = "--date 2027-01-08 --from 20:00 --until 23:00 --each 10 garden car-park"
+  with_tool(() => {
+    expect order_for("name,ra,dec,at\n" + rows.join(",\n") + ",", options)
+      == order_for("name,ra,dec\n" + rows.join("\n"), options)
+  })
+}
+
 test "a star that can't keep its set time doesn't count toward the limit" with scenarios {
   with_tool(() => {
     twelve =
@@ -1006,6 +1015,8 @@ test "the plan and the order are the model's, for any sketches, stars, place and
   set_time_limit(120s)
   var rng = random.new(seed)
   world = World.random(edit rng)
+  var with_times = copy world
+  with_times.set_times(edit rng)
   with_tool(() => {
     for (name, text) in world.files() { write_file(name, text) }
     result = run_command(world.arguments())
@@ -1015,5 +1026,11 @@ test "the plan and the order are the model's, for any sketches, stars, place and
     order = run_command(world.order_arguments())
     expect order.exit_code == 0 and order.stderr == ""
     world.check_order(order.stdout, result.stdout)
+
+    for (name, text) in with_times.files() { write_file(name, text) }
+    expect run_command(world.arguments()) == result
+    timed_order = run_command(world.order_arguments())
+    expect timed_order.exit_code == 0 and timed_order.stderr == ""
+    with_times.check_order(timed_order.stdout, result.stdout)
   })
 }

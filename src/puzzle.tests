@@ -6,7 +6,8 @@ import ./drawing { between }
 import ./target { Target }
 import ./viewing { Period }
 
-pub data Wish { minutes: Int, is_usable: List<List<Bool>> }  // by spot, and then by minute
+// `is_usable` is by spot, and then by minute. `at` is a set time.
+pub data Wish { minutes: Int, is_usable: List<List<Bool>>, at: Int? = none }
 pub data Puzzle { wishes: List<Wish>, spot_count: Int, move: Int }
 
 // Stars come and go at a pace of their own, so some have one long window and some have many.
@@ -27,12 +28,22 @@ pub fn Puzzle.random(edit rng: Rng, star_count: Int, night: Int) -> Puzzle {
   Puzzle { wishes, spot_count, move: between(edit rng, 1, 6) }
 }
 
+// Gives about a third of the stars a time, whether or not they can be used then.
+pub fn Puzzle.set_times(edit self, edit rng: Rng) {
+  for edit wish in @wishes {
+    if rng.below(3) == 0 { wish.at = rng.below(wish.is_usable[0].size) }
+  }
+}
+
 // Each star is written as its minutes and a strip for each spot, with an x where it can be used.
+// A set time follows the minutes, as in 2@5.
 pub fn Puzzle.drawn(move: Int, stars: [Str]) -> Puzzle {
   wishes = stars.map(line => {
     words = line.words().list()
+    (minutes, at) = words[0].cut('@')
     Wish {
-      minutes: words[0].to_int() else panic("a star starts with its minutes"),
+      minutes: minutes.to_int() else panic("a star starts with its minutes"),
+      at: at.map(digits => digits.to_int() else panic("a time is a number")),
       is_usable: words[1..].map(strip => strip.bytes.map(mark => mark == 'x')),
     }
   })
@@ -44,7 +55,12 @@ pub fn Puzzle.agenda(self) -> Agenda {
   targets = @wishes.map(wish => Target {
     minutes: wish.minutes,
     windows: wish.is_usable.map(strip => {
-      viewing.runs(strip).filter(period => period.minutes() >= wish.minutes)
+      is_allowed = List.filled_by(strip.size, minute => {
+        strip[minute]
+          and (if wish.at is some(at) { at <= minute < at + wish.minutes } else { true })
+      })
+
+      viewing.runs(is_allowed).filter(period => period.minutes() >= wish.minutes)
     }),
     if_left_out: :no_room,
   })
@@ -63,6 +79,7 @@ fn Puzzle.next_slot(self, slots: [Slot], stop: Stop) -> Slot? {
   minutes = @wishes[stop.star].minutes
   strip = @wishes[stop.star].is_usable[stop.spot]
   for first in ready..=strip.size - minutes {
+    if @wishes[stop.star].at is some(at) and at != first { continue }
     if strip[first..first + minutes].all(is_usable => is_usable) {
       return Slot { stop, period: Period { first, last: first + minutes - 1 } }
     }

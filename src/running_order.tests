@@ -17,7 +17,8 @@ test "a long list keeps its first stars as a short one would, and leaves out non
 ) {
   var rng = random.new(seed)
   (limit, count) = (between(edit rng, 1, 4), between(edit rng, 1, 24))
-  puzzle = Puzzle.random(edit rng, count, between(edit rng, 5, 60))
+  var puzzle = Puzzle.random(edit rng, count, between(edit rng, 5, 60))
+  if each(false, true) { puzzle.set_times(edit rng) }
   order = arrange(puzzle.agenda(), limit)
   expect puzzle.timed(order.slots.map(slot => slot.stop)) == order.slots
 

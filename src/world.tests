@@ -12,7 +12,7 @@ import ./puzzle { Puzzle, Wish }
 import ./viewing { Period }
 
 data Spot { name: Text, drawing: Drawing, text: Text, sky: List<List<Ink>> }
-data Star { name: Text, ra: F64, dec: F64, minutes: Int? }
+data Star { name: Text, ra: F64, dec: F64, minutes: Int?, at: Text? = none }
 
 // The first and the last of some minutes, counted from the start of the night.
 type Span = (Int, Int)
@@ -107,13 +107,23 @@ pub fn World.random(edit rng: Rng) -> World {
   }
 }
 
+// Gives about half of the stars a time that the clocks show. The times are near enough to clash,
+// and usually near enough to midnight to be in the dark.
+pub fn World.set_times(edit self, edit rng: Rng) {
+  around = if rng.below(4) == 0 { rng.below(1440) } else { between(edit rng, 480, 840) }
+  for edit star in @stars {
+    if rng.below(2) == 0 { star.at = @clock[(around + rng.below(120)) % 1440][..5] }
+  }
+}
+
 pub fn World.files(self) -> List<(Text, Text)> {
   rows = @stars.map(star => {
     minutes = star.minutes.map(own => "{own}") else ""
-    "{star.name},{star.ra}d,{star.dec},{minutes}\n"
+    "{star.name},{star.ra}d,{star.dec},{minutes},{star.at else ""}\n"
   })
 
-  @spots.map(spot => (spot.name, spot.text)) + [("stars", "name,ra,dec,minutes\n" + rows.join(""))]
+  @spots.map(spot => (spot.name, spot.text))
+    + [("stars", "name,ra,dec,minutes,at\n" + rows.join(""))]
 }
 
 pub fn World.arguments(self) -> Text {
@@ -441,13 +451,14 @@ pub fn World.check_order(self, output: Str, plan: Str) {
   expect slots == puzzle.best_order(all_stars)
 
   at_any_height = @puzzle(plan, -90.0)
+  at_any_time = Puzzle { ..puzzle, wishes: puzzle.wishes.map(wish => Wish { ..wish, at: none }) }
   for at, star in others {
     expect left_out[at][1]
       == if not has_a_minute(at_any_height.wishes[star]) {
         "never in view"
       } else if not has_a_minute(puzzle.wishes[star]) {
         "too low"
-      } else if puzzle.insertions([], star).is_empty() {
+      } else if at_any_time.insertions([], star).is_empty() {
         "too brief"
       } else {
         "no room"
@@ -477,7 +488,8 @@ fn World.puzzle(self, plan: Str, lowest: F64) -> Puzzle {
       List.filled_by(1440, minute => includes(listed, minute) and path[minute].1 >= lowest)
     })
 
-    Wish { minutes: star.minutes else @each, is_usable }
+    at = star.at.map(set => @clock.find_where(shown => shown[..5] == set) else panic("it's shown"))
+    Wish { minutes: star.minutes else @each, is_usable, at }
   })
 
   Puzzle { wishes, spot_count: @spots.size, move: @move else 10 }
@@ -498,6 +510,7 @@ fn World.check_slots(self, rows: [List<Text>], puzzle: Puzzle) -> List<Slot> {
       spot = @spots.find_where(each => each.name == row[2]) else panic("{row[2]} isn't a spot")
       expect standing_at == row[2] and first >= free
       expect last - first + 1 == puzzle.wishes[star].minutes
+      if @stars[star].at is some(set) { expect row[0].starts_with(set) }
       expect not puzzle.wishes[star].is_usable[spot][first..=last].has(false)
 
       seen = @path(@stars[star])[first]
