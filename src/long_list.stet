@@ -2,28 +2,38 @@
 import ./agenda { Agenda, Stop }
 import ./route { Route }
 
+// How many slots may be looked at to make way for set times, which is about a second's work.
+// Without a budget, thousands of long slots with set times would take minutes.
+const making_way_budget = 20_000_000
+
 // Puts in each of these stars that fits, going down the list. No star in `stops` is dropped.
 pub fn add_more(agenda: Agenda, stops: [Stop], stars: [Size]) -> List<Stop> {
-  var route = Route(agenda, stops), count = 0
+  var route = Route(agenda, stops), count = 0, budget = making_way_budget
 
   // Moves pile up as stars go in one by one, and take time that the next stars could have had.
   // Regrouping is slow, so it's done between batches that grow by half.
   while count < stars.size {
     count = min(count + max(count / 2, 4), stars.size)
     size_before = route.slots.size
-    add_missing(agenda, edit route, stars[..count])
+    add_missing(agenda, edit route, stars[..count], edit budget)
     if route.slots.size > size_before { regroup(agenda, edit route) }
   }
 
-  // This has to come last, since regrouping can make room for a star. Adding others can't.
-  add_missing(agenda, edit route, stars)
+  // This has to come last, since regrouping or making way can leave room for a star. Just adding
+  // others can't.
+  budget = 0
+  add_missing(agenda, edit route, stars, edit budget)
   route.stops()
 }
 
-fn add_missing(agenda: Agenda, edit route: Route, stars: [Size]) {
+// A star with a set time can't wait for a gap, so others make way for it while there's a budget.
+fn add_missing(agenda: Agenda, edit route: Route, stars: [Size], edit budget: Int) {
   kept = Set.of(route.stars())
   for star in stars {
-    if not kept.has(star) { _ = route.add(agenda, star) }
+    if kept.has(star) or route.add(agenda, star) { continue }
+    if budget > 0 and agenda.targets[star].has_set_time {
+      route.make_way_for(agenda, star, edit budget)
+    }
   }
 }
 

@@ -911,6 +911,21 @@ test "a set time means its first showing, even if only the second is watched" wi
   })
 }
 
+// The best order for the first 12 fills the hour between the first two.
+test "in a long list, the evening is rearranged around a set time that's low in the list"
+    with scenarios {
+  star_list = "name,ra,dec,at\nFirst,0h,80,21:00\nSecond,0h,80,22:00\n"
+    + List.filled_by(12, index => "Star {index},{index}h,80,\n").join("")
+    + "Last,0h,80,21:30"
+  with_tool(() => {
+    output = order_for(star_list, "--date 2027-01-08 --from 21:00 --each 10 field")
+    expect ["21:00-21:09  First", "21:30-21:39  Last", "22:00-22:09  Second"].all(
+      row => output.contains(row)
+    )
+    expect not output.contains("LEFT OUT")
+  })
+}
+
 test "a column of blank times changes nothing, in a short list or a long one" with scenarios {
   rows = List.filled_by(each(8, 40), index => "Star {index},{index * 7 % 24}h,{index * 13 % 70}")
   options = "--date 2027-01-08 --from 20:00 --until 23:00 --each 10 garden car-park"

@@ -63,6 +63,7 @@ pub fn Puzzle.agenda(self) -> Agenda {
       viewing.runs(is_allowed).filter(period => period.minutes() >= wish.minutes)
     }),
     if_left_out: :no_room,
+    has_set_time: wish.at is not none,
   })
 
   Agenda { targets, spot_count: @spot_count, move: @move }

@@ -1,4 +1,4 @@
-// An order that more stars can be put into, by changing only the times of its slots.
+// An order that more stars can be put into, without dropping any that it has.
 import ./agenda { Agenda, Slot, Stop }
 
 // Each slot is as early as it can be. It could be put off until its entry in `latest_starts`, and
@@ -25,13 +25,41 @@ pub fn Route.stops(self) -> List<Stop> { @slots.map(slot => slot.stop) }
 pub fn Route.stars(self) -> List<Size> { @slots.map(slot => slot.stop.star) }
 pub fn Route.moves(self) -> Int { max(@slots.chunks_by(slot => slot.stop.spot).size - 1, 0) }
 
-// Puts the star in where it costs least. Returns false if it fits nowhere, at any spot.
+// Puts the star in where it costs least, by changing only the other slots' times. Returns false if
+// it fits nowhere, at any spot.
 pub fn Route.add(edit self, agenda: Agenda, star: Size) -> Bool {
   opening = @best_opening(agenda, star) else return false
   var stops = @stops()
   stops.insert(opening.at, opening.stop)
   self = Route(agenda, stops)
   true
+}
+
+// Puts in a star that has a set time, by giving the stars that are in its way other places in the
+// order. Changes nothing if one of them would be left without a place. The slots that it looks at
+// are taken off `budget`.
+pub fn Route.make_way_for(edit self, agenda: Agenda, star: Size, edit budget: Int) {
+  spots: List<Size> = List.filled_by(agenda.spot_count, spot => spot)
+  routes = spots.filter_map(spot => @arranged_around(agenda, Stop { star, spot }, edit budget))
+  if routes.min_by(route => route.moves()) is some(best) { self = best }
+}
+
+fn Route.arranged_around(self, agenda: Agenda, stop: Stop, edit budget: Int) -> Route? {
+  slot = try agenda.slot_after(none, stop)
+  first = @slots.partition_point(other => can_follow(agenda, other, slot))
+  end = @slots.partition_point(other => not can_follow(agenda, slot, other))
+  stops = @stops()
+  var route = Route(agenda, stops[..first] + [stop] + stops[end..])
+  for displaced in stops[first..end] {
+    budget -= stops.size
+    if not route.add(agenda, displaced.star) { return none }
+  }
+
+  route
+}
+
+fn can_follow(agenda: Agenda, before: Slot, next: Slot) -> Bool {
+  before.period.last + agenda.travel(before.stop.spot, next.stop.spot) < next.period.first
 }
 
 // A stop that could go in before the slot `at`. Its cost is the moves that it adds, and then how

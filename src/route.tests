@@ -39,3 +39,46 @@ test "a star is put in whenever it could be, with as few moves as it could" (see
     }
   }
 }
+
+// The last star has a set time, and the others are in the order before it.
+fn with_way_made(move: Int, stars: [Str]) -> Text {
+  agenda = Puzzle.drawn(move, stars).agenda()
+  var route = Route(agenda, []), budget = 0
+  for star in 0..stars.size - 1 { expect route.add(agenda, star) }
+  expect not route.add(agenda, stars.size - 1)
+  route.make_way_for(agenda, stars.size - 1, edit budget)
+  sketched(route.slots)
+}
+
+test "a star that's between two set times makes way for a third, if it has somewhere to go" {
+  expect with_way_made(1, ["1@0 xxxxx", "1@3 xxxxx", "2 xxx..", "1@1 xxxxx"]) == "a0@0 c0@1 b0@3"
+  expect with_way_made(1, ["1@0 xxxxxx", "1@3 xxxxxx", "2 xxxxxx", "1@1 xxxxxx"])
+    == "a0@0 d0@1 b0@3 c0@4"
+}
+
+test "a star with a set time can make way by changing its spot, but never its time" {
+  expect with_way_made(1, ["1@0 xx xx", "1@1 .. xx"]) == "a1@0 b1@1"
+  expect with_way_made(1, ["1@0 xxxx", "2@0 xxxx"]) == "a0@0"
+}
+
+test "way is made at the spot that needs the fewest moves" {
+  (anywhere, second) = ("xxxxxxxxxxxx xxxxxxxxxxxx", "............ xxxxxxxxxxxx")
+  expect with_way_made(1, ["1@0 {second}", "1@6 {second}", "5 {second}", "1@3 {anywhere}"])
+    == "a1@0 d1@3 b1@6 c1@7"
+}
+
+test "making way drops no star, and changes nothing unless the star gets in" (seed: u64) {
+  var rng = random.new(seed), budget = 0
+  var puzzle = Puzzle.random(edit rng, 16, 40)
+  puzzle.set_times(edit rng)
+  agenda = puzzle.agenda()
+  var route = Route(agenda, [])
+  for star in 0..16 {
+    before = route
+    if route.add(agenda, star) or puzzle.wishes[star].at is none { continue }
+
+    route.make_way_for(agenda, star, edit budget)
+    expect puzzle.timed(route.stops()) == route.slots
+    expect route == before or route.stars().sorted() == before.stars().sorted() + [star]
+  }
+}

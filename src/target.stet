@@ -20,6 +20,7 @@ pub data Target {
   minutes: Minutes,
   windows: List<List<Period>>,  // for each spot, the periods that could hold the slot, in order
   if_left_out: Reason,
+  has_set_time: Bool = false,
 }
   where every periods in windows {
     every window in periods { window.last - window.first + 1 >= minutes }
@@ -67,7 +68,8 @@ pub fn of(
 
   first = at else return Target { minutes, windows, if_left_out }
   slot = Period { first, last: first + minutes - 1 }
-  Target { minutes, windows: windows.map(periods => narrowed(periods, slot)), if_left_out }
+  set_windows = windows.map(periods => narrowed(periods, slot))
+  Target { minutes, windows: set_windows, if_left_out, has_set_time: true }
 }
 
 // A set time leaves a spot one window at most, which is the slot itself.
