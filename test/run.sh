@@ -65,6 +65,25 @@ order_many --lat 89 --each 1 --move 1 east.txt west.txt
 [ "$(grep -c '^[0-9][0-9]:' out)" = 1440 ]
 [ "$(grep -c '(move)' out)" -le 10 ]
 
+# Set times for every other star are kept, within the same ten seconds.
+mv many.csv untimed.csv
+awk -F, 'NR == 1 { print $0 ",at"; next }
+  { printf "%s,%s\n", $0, NR % 2 ? "" : sprintf("%02d:%02d", NR * 487 % 1440 / 60, NR * 487 % 60) }
+' untimed.csv > many.csv
+order_many --lat 89 --each 1 --move 1 east.txt west.txt
+awk -F ',|-[0-9:]*  +|  +' 'NR == FNR { at[$1] = $4; next }
+  /^[0-9][0-9]:/ && at[$2] != "" { timed++; if ($1 != at[$2]) wrong++ }
+  END { exit wrong || timed < 100 }
+' many.csv out
+
+# The night has 200 minutes to spare, so making way for each of these long slots nearly works.
+awk 'BEGIN {
+  print "name,ra,dec,minutes,at"
+  for (i = 0; i < 9000; i++) printf "Star %d,%dd,80,%s\n", i, i % 360, i < 1240 ? "," : "240,21:00"
+}' > many.csv
+order_many --lat 89 --each 1 "$examples/garden.txt" "$examples/car-park.txt"
+[ "$(grep -c '^[0-9][0-9]:' out)" = 1240 ]
+
 # A panorama with cells of a tenth of a degree, and a row of lamps.
 awk 'BEGIN {
   for (row = 899; row >= 0; row--) {
