@@ -161,6 +161,17 @@ pub fn Night.dial(self, clocks: Zone) -> Dial {
 // Returns none if the clocks never show this time that night.
 pub fn Dial.first_minute(self, clock: time.TimeOfDay) -> Size? { @shown.find(second_of_day(clock)) }
 
+// A set time is the first minute when the clocks show it, and is only refused if they never do.
+pub proof fn dial_finds_first_showing(night: Night, clocks: Zone, clock: time.TimeOfDay) {
+  claim if night.dial(clocks).first_minute(clock) is some(minute) {
+    minute < night.is_watched.size
+      and night.shows(clocks, clock, minute, minute + 1)
+      and not night.shows(clocks, clock, 0, minute)
+  } else {
+    not night.shows(clocks, clock, 0, night.is_watched.size)
+  }
+}
+
 pub fn Night.moment(self, minute: Int) -> Moment { @start + 1m * minute }
 
 // Where a star is at each minute of a night, or none for a minute that isn't watched.

@@ -37,6 +37,11 @@ pub fn plan(night: Night, stars: [Star], spots: [Sketch], rules: Rules) -> Runni
     }
   }
 
+  // A star with a set time starts at no other.
+  claim every slot in result.slots {
+    if stars[slot.stop.star].at is some(minute) { slot.period.first == minute }
+  }
+
   // Nothing overlaps, and every move has its time.
   claim every at in 1..result.slots.size {
     leaves_time(result.slots[at - 1], result.slots[at], rules.move)

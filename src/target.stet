@@ -54,6 +54,14 @@ pub fn of(
     }
   }
 
+  claim if at is some(minute) {
+    every periods in result.windows {
+      every window in periods {
+        window.first == minute and window.last == minute + minutes - 1
+      }
+    }
+  }
+
   usable = spots.map(spot => usable_periods(spot.mask, track, lowest))
   windows = usable.map(periods => periods.filter(period => period.minutes() >= minutes))
   if_left_out: Reason = if windows.any(periods => not periods.is_empty()) {
