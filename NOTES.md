@@ -90,3 +90,6 @@
 - A night lasts 24 hours, so when the clocks go back, they never show some times near its noon.
   Those are refused as set times, like the ones that are skipped when they go forward.
 - A star that can't have a slot at its set time doesn't count toward the limit of 12.
+- In a long list, if a star after the first 12 can't be put in at its set time, the stars in its way
+  get other places, provided that each has one. That search stops after a fixed amount of work,
+  which only hundreds of stars can use up. Later stars then go in only where they fit.

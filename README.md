@@ -73,17 +73,22 @@ recommendations and tracks. Adding `--from 20:00 --until 21:00 --each 10` to the
   it, the star is in clear view there, in the watched hours, and at least `--lowest` high.
 - **Moves.** Changing spots has a `(move)` row, which names the spot to go to. The first spot needs
   no move.
+- **Set times.** A star with a time in the list's `at` column starts at exactly that minute, at any
+  spot, and the rest are arranged around it. If it can't, it's left out, and never put at another
+  time. A time doesn't put a star ahead of those above it, so put highlights at the top of the list.
 - **Which stars.** Put your list in order of preference. Going down it, a star is kept if some order
   holds it together with all those kept above it.
 - **Which order.** The one with the fewest moves, and then the one that ends earliest.
 - **Left out.** Every other star has the first reason that applies: `never in view` at any spot,
-  `too low` whenever it's in view, `too brief` for a whole slot at any spot, or `no room`.
+  `too low` whenever it's in view, `too brief` for a whole slot at any spot, or `no room`. The
+  first three are about all the watched hours, so a star that could be seen, but not at its set
+  time, is `no room`.
 
 **That choice is exact when at most 12 stars could have a slot on their own.** With more, the output
 ends with `This may not be the best order.` The first 12 of those are still kept or left out as
 above, and no star is left out that could be put in anywhere, at any spot, by changing only the
 other slots' times. Moves are few, but may not be the fewest, and a star after those 12 may be left
-out though another order would hold it.
+out though another order would hold it. Set times apply in a long list too.
 
 ## A sketch
 
@@ -127,6 +132,17 @@ ascension looks like `06:45:09`, `6h45m09s`, `6.7525h` or `101.29d`, and a decli
 
 An optional `minutes` column gives a star its own length in a running order, as a whole number from
 1 to 240. A blank means `--each`. Without `--each`, the column is ignored.
+
+An optional `at` column sets when a star's slot starts, on the 24-hour clock, as in `21:30`, `00:15`
+or `0:15`. A blank means any time, and any number of stars can have one.
+
+    name,ra,dec,at
+    Orion Nebula,05:35:17,-05:23:28,21:30
+    Pleiades,03:47:24,+24:07:00,
+
+The time is in `--zone` and within the night, so `0:15` is normally the next morning. If the clocks
+show it twice, it means the first. Any other text is refused with its line, and so is a time that
+the clocks never show that night. Without `--each`, this column is ignored too.
 
 Precession is applied. Refraction isn't, so a star really looks up to half a degree higher at the
 horizon, and a tenth of a degree at 10°. Nor are the stars' own motions, or moonlight.
@@ -173,6 +189,9 @@ it's accepted:
   watched, in clear view at that spot, and at least `--lowest` high.
 - Each slot is over before the next starts, with at least `--move` minutes between them if the spot
   changes.
+- A star with a set time has no slot that starts at any other minute. The minute that's found for a
+  time is the first when the night's clocks show it, and none is found only if they never do.
+  Reading the time from the list, and reading the clocks, are only tested.
 
 An empty order would meet those too. Which stars are kept, and in what order, is only tested.
 
@@ -194,7 +213,8 @@ command would stop with a panic.
   tests check that no direction and no listed minute is both clear and nearer to a lamp than its
   glare. That holds to within 0.001°, since a star is placed in its cell by whole arcseconds.
 - **That a repeated option, a repeated name or a distant year is refused.**
-- **Reading a star list,** on examples and on generated positions.
+- **Reading a star list,** on examples and on generated positions, and with every set time on three
+  nights, two of them when the clocks change.
 - **Where the stars and the Sun are,** against the worked examples in Meeus's *Astronomical
   Algorithms*, and against other formulas (src/almanac.tests) for any place from 1800 to 2200. Those
   agree to 0.002° for a star and 0.02° for the Sun. Both sets were written from memory, and neither
@@ -207,11 +227,14 @@ command would stop with a panic.
   star or the Sun is as near an edge as those formulas differ may go either way.
 - **Which stars a running order keeps, and their order,** so also that none is left out for one
   lower in the list. Generated nights with up to six stars are compared with trying every order
-  (src/puzzle.tests), and a few examples have 12 or more.
+  (src/puzzle.tests), with and without set times, and a few examples have 12 or more.
+- **That a column of blank times changes nothing,** on a short list and a long one.
 - **Long lists,** with a lower limit in place of 12: that the first stars are chosen as in a short
   list, and that none that's left out could be put in. Over 100 generated nights of ten stars, the
-  moves add up to no more than a tenth above the fewest that would hold the same stars.
+  moves add up to no more than a tenth above the fewest that would hold the same stars. That's
+  without set times. Making way for a set time is tested on examples, and on generated nights for
+  dropping no star.
 - **The printed running order,** with its moves, directions and reasons. The model of the whole
   command carries it out row by row, and compares it with trying every order.
-- **Large input,** by test/run.sh: 9,000 stars, a running order for them in under ten seconds, a
-  sketch of 3,600 by 900 cells, and rows that are full of lamps.
+- **Large input,** by test/run.sh: 9,000 stars, a running order for them in under ten seconds with
+  and without set times, a sketch of 3,600 by 900 cells, and rows that are full of lamps.
