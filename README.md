@@ -149,7 +149,12 @@ horizon, and a tenth of a degree at 10°. Nor are the stars' own motions, or moo
 
 ## What's proved, and what's tested
 
-The proofs cover calls that return. They don't rule out a panic.
+The proofs cover the middle of the job, and don't rule out stopping with a panic. What comes before
+and after is only tested: reading the files, the options and the night's clocks, working out where
+the stars and the Sun are, and printing the answer.
+
+Below, a *mask* is a spot's sky as a grid of open and blocked cells, and a *watched* minute is one
+that's dark and within `--from` and `--until`.
 
 ### Proved
 
@@ -166,22 +171,22 @@ it's accepted:
 - The rows are evenly spaced, agree with every written height, and go up to the zenith. Above the
   sketch, they have the top row's walls and branches, and are otherwise open.
 - No wall or branches in a row at 90 are directly above open sky.
-- Glare only ever changes open sky, and there's none without a lamp. Spreading it leaves no cell in
-  a lamp's reach open, on either side of the panorama's edges, and changes no other. That it's spread
-  with the sketch's radius and scale, and how many columns that reaches in each row, are only tested.
+- Glare only ever covers open sky, and there's none without a lamp. Given how far a lamp reaches,
+  glare closes every open cell in that reach, across the panorama's edges too, and no other. That
+  the reach is right for the sketch's `glare` is only tested.
 
 **From a mask to the plan,** given a star's direction at each watched minute:
 
 - No period includes a minute when the star is below the horizon or in a blocked cell, or one that
   isn't watched. Every watched minute in an open cell is in a period, whatever is above that cell.
 - `--from` and `--until` never add a minute to the dark. If the night's clocks show their times, they
-  keep just the dark minutes from the first showing of one to the last showing of the other. Reading
-  the clocks, and a time that they never show, are only tested.
+  keep just the dark minutes from the first showing of one to the last showing of the other. What
+  happens with a time that they never show is only tested.
 - The chosen spot shows the star, no other has more clear minutes, and one is chosen whenever any
   shows it. Its total is the count of those minutes, and its longest period is the longest there.
-- Adding a star that's ever up to a spot's pictures gives it a letter of its own on one of them, in
-  just the cells that it passes through, and changes no earlier track. That letter is a capital
-  just where the cell is open.
+- Drawing a star's track changes no earlier one. If the star is up at a watched minute, it gets a
+  letter of its own on one of the spot's pictures, in just the cells that it passes through. That
+  letter is a capital just where the cell is open.
 
 **A running order,** however long the list is, given the masks and each star's directions:
 
@@ -189,13 +194,12 @@ it's accepted:
   watched, in clear view at that spot, and at least `--lowest` high.
 - Each slot is over before the next starts, with at least `--move` minutes between them if the spot
   changes.
-- A star with a set time has no slot that starts at any other minute. The minute that's found for a
-  time is the first when the night's clocks show it, and none is found only if they never do.
-  Reading the time from the list, and reading the clocks, are only tested.
+- Once a star's set time has been read from the list, its slot starts at no other. A time that the
+  night's clocks show always means the first minute when they do. Finding the `at` column is only
+  tested, and under any other heading, its times are ignored without a warning.
 
-An empty order would meet those too. Which stars are kept, and in what order, is only tested.
-
-The proofs stop at these values. Turning them into lines of text is only tested.
+An empty order would meet those too. Which stars are kept, even those with set times, in what order,
+and the reason given for leaving one out, are only tested.
 
 ### Checked at run time
 
