@@ -55,3 +55,54 @@ These keep to README.md and NOTES.md, but could hurt.
   repeated, a link, a pipe, the same spot twice, and two sketches in one file.
 - Not settled: the built-in zone data (2026f) keeps Havana on summer time through the winter of
   2026-27. There's nothing here to check that against.
+
+## 2027-01-09, at f20ca92
+
+A second review of the same code, so the bug above is still open. The runs begin as they do there.
+
+### One more bug
+
+**A position with its unit before the decimal point is silently misread.** `6h.7525` and `-16°.716`
+are how almanacs and older catalogs write 6.7525 hours and -16.716°.
+
+    printf 'name,ra,dec\nSirius,6h.7525,-16.716\n' > stars.csv
+    … examples/garden.txt
+
+- Right: `20:17-03:14`, as for `6.7525h`, or else a refusal of line 2. A list is never guessed at
+  (NOTES.md, rule 7), and a hidden star is never listed (rule 1).
+- Seen: `19:33-02:30`, with exit 0 and no warning. That's the answer for `06:00:45`, which is 11°
+  away. For the first 44 minutes, Sirius is behind a wall. With `--each 10`, it gets `19:38-19:47`,
+  and is hidden throughout.
+- A declination goes the same way. From examples/car-park.txt, `6.7525h,-16°.716` is clear for
+  `19:00-21:03`, and not `19:04-21:01`. `101°.29` and `6h45m.9` are off too, by less.
+
+### For the owner to decide
+
+1. **Repeating the first bearing doesn't catch a slip in the line of bearings,** though README.md
+   calls it safest. In examples/garden.txt, delete one space after `SE`. That's accepted as a turn
+   of 71 columns and an overlap of one, and Sirius is listed until 03:26, 12 minutes after the wall
+   hides it. Nothing says that a column was dropped.
+2. **Four bearings may not catch a doubled column either.** Draw rows at 0, 30 and 60, 70 columns
+   wide, with a wall in columns 21 to 24 of the lower two, and `N`, `E`, `S` and `W` under columns
+   1, 19, 36 and 54. Betelgeuse is clear until 18:00. Double the first column, and it's listed until
+   18:17. README.md warns only of bearings that stop part of the way round.
+3. **Ditto marks can swallow a star.** Add a `notes` column, and put a lone `"` in it for the
+   Pleiades and for Sirius on the next line. That's valid CSV for one note of two lines, so Sirius is
+   neither in the order nor left out, with exit 0.
+4. **A small `s` for south is taken for seconds.** The declination `16:42:58s` is read as north,
+   though `16 42 58 S` is refused.
+
+### What I tried
+
+- 2,000 random nights against a new model, for what the last one didn't check: each cell of each
+  picture, the legends, Length, Highest, Ended by and the recommended spot, as well as each listed
+  minute. The sketches had overlaps, a first bearing away from the edge, and rows that don't divide
+  90°, but no lamps. All agreed but two, where a star was within 0.1° of the zenith and the model's
+  own tolerance was at fault. Its astronomy is from memory too.
+- Both example sketches cut short at every character, with each character deleted, and with each
+  line deleted or doubled. None panicked. The periods changed without a refusal only for a
+  change to a setting, or a character lost from the line of bearings.
+- CRLF, CR, tabs and a byte order mark, repeated headings, short and long rows, control characters
+  in names, the program's output as a sketch, odd option values, and summer time up to 2200.
+- Size: a running order for 9,000 stars from 40 spots took 2.7 s. Tracks took 2.8 s for 13,000
+  stars, 7 s for 30,000 and 48 s for 118,000, which is far more than a club would list.
