@@ -514,6 +514,26 @@ fn order_for(star_list: Str, options: Str) -> Text {
   result.stdout
 }
 
+// Why these stars get no plan for the garden in London.
+fn refusal_of(star_list: Str) -> Text {
+  write_file("stars", star_list)
+  write_file("garden", garden)
+  refusal("{london} --zone Europe/London --date 2027-01-08 garden")
+}
+
+test "a position that could be misread is refused with its line" with scenarios {
+  (rows, start) = each(
+    ("Sirius,6h.7525,-16.716", "2: '6h.7525' isn't a right ascension"),
+    ("Sirius,6.7525h,-16°.716", "2: '-16°.716' isn't a declination"),
+    ("Betelgeuse,5h55m10s,7d24m25s\nSirius,06:45:09,16:42:58s", "3: '16:42:58s' isn't a"),
+    ("Pleiades,56.85d,+24.117\nSirius,101.29d,-16.716\nM2,21:33:27,-0049", "4: '-0049' isn't a"),
+  )
+
+  with_tool(() => {
+    expect refusal_of("name,ra,dec\n{rows}\n").starts_with("horizon: stars:{start}")
+  })
+}
+
 test "a running order has each slot and move, and says why the other stars are left out"
     with scenarios {
   star_list = """
