@@ -58,6 +58,82 @@ test "any position reads back as it was written" (
   expect position.declination.is_near(declination, 1e-7)
 }
 
+// The ways that catalogs write an angle that's this many thousandths of a second, with no sign.
+// `unit` is its mark, and `width` is how many digits its whole units are padded to.
+fn spellings(thousandths: Int, unit: Str, width: Int) -> List<Text> {
+  units = (F64(thousandths) / 3_600_000.0).to_fixed(8)
+  minutes = (F64(thousandths % 3_600_000) / 60_000.0).to_fixed(6).pad_start(9, '0')
+  seconds = (F64(thousandths % 60_000) / 1000.0).to_fixed(3).pad_start(6, '0')
+  whole = (thousandths / 3_600_000).zero_pad(width)
+
+  // The last number has the fraction, and a mark can be after that or before its point.
+  var texts: List<Text> = [units + unit, units.replace(".", "{unit}.")]
+  for (minute_mark, second_mark) in [("m", "s"), ("′", "\u{2033}")] {
+    start = "{whole}{unit}{minutes[..2]}{minute_mark}"
+    texts.push(whole + unit + minutes + minute_mark)
+    texts.push(whole + unit + minutes.replace(".", "{minute_mark}."))
+    texts.push(start + seconds + second_mark)
+    texts.push(start + seconds.replace(".", "{second_mark}."))
+  }
+
+  // Without marks, a right ascension is in hours and a declination is in degrees.
+  if width == 2 {
+    for gap in [":", " ", ""] {
+      texts.push(whole + gap + minutes)
+      texts.push(whole + gap + minutes[..2] + gap + seconds)
+    }
+  }
+
+  texts + texts.filter_map(text => without_fraction(text))
+}
+
+// Drops a fraction that's all zeros, or returns none if it isn't.
+fn without_fraction(text: Str) -> Text? {
+  (whole, some(fraction)) = text.cut('.') else return none
+  mark = fraction[fraction.bytes.skip(0, "0")..]
+  if mark.bytes.any(byte => byte.is_digit()) { none } else { whole + mark }
+}
+
+fn expect_read_or_refused(ra: Str, dec: Str, meant: Equatorial) {
+  stars = parse("name,ra,dec\na,{ra},{dec}") catch mistake {
+    expect mistake.line == 2
+    return
+  }
+
+  expect stars[0].position.right_ascension.is_near(meant.right_ascension, 1e-6)
+  expect stars[0].position.declination.is_near(meant.declination, 1e-6)
+}
+
+type Thousandths = Int where 0 <= it < 1000
+
+test "however a catalog writes a position, it's read as it was meant or refused with its line" (
+  whole: Degrees,
+  minutes: Sixtieths,
+  seconds: Sixtieths,
+  fraction: Thousandths,
+) {
+  for below_minutes in [0, seconds * 1000, seconds * 1000 + fraction] {
+    angle = (whole * 60 + minutes) * 60_000 + below_minutes
+    for (unit, width, per_degree) in [("h", 2, 240_000), ("d", 3, 3_600_000), ("°", 3, 3_600_000)] {
+      turn = angle % (360 * per_degree)
+      meant = Equatorial { right_ascension: F64(turn) / F64(per_degree), declination: 0.0 }
+      for text in spellings(turn, unit, width) { expect_read_or_refused(text, "0", meant) }
+    }
+
+    north = Equatorial { right_ascension: 0.0, declination: F64(angle) / 3_600_000.0 }
+    south = Equatorial { ..north, declination: -north.declination }
+    for text in spellings(angle, "d", 2) + spellings(angle, "°", 2) {
+      for signed in [text, "+{text}", "{text}n", "{text} N"] {
+        expect_read_or_refused("0h", signed, north)
+      }
+
+      for signed in ["-{text}", "−{text}", "{text}s", "{text} s", "{text}S", "S{text}"] {
+        expect_read_or_refused("0h", signed, south)
+      }
+    }
+  }
+}
+
 test "an angle that's ambiguous or out of range is refused" {
   expect parse_right_ascension(
     each("6.75", "", "24:00", "360d", "-1:00", "6:60", "6:45:60", "6.5:30", "6:", "6h9s", "1:2:3:4")
