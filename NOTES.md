@@ -31,6 +31,7 @@
 12. Within the limit of 12, a star is never left out for the sake of one lower in my list.
 13. A star with a time never has a slot that starts at any other.
 14. A list with no times in it gives the same answer as one with no `at` column.
+15. A position is read as it's written, or refused with its line.
 
 ## Other rules
 

@@ -128,7 +128,15 @@ out though another order would hold it. Set times apply in a long list too.
 
 A CSV file with the columns `name`, `ra` and `dec`, for J2000, like examples/stars.csv. A right
 ascension looks like `06:45:09`, `6h45m09s`, `6.7525h` or `101.29d`, and a declination like
-`-16:42:58` or `-16.716`.
+`-16:42:58` or `-16.716`. A right ascension with no unit, such as `10 41 05`, is in hours.
+
+These could be misread, so they're refused with their line:
+
+- Minutes or seconds that don't begin with a digit, as in an almanac's `6h.7525`. Write `6.7525h`.
+- A declination that ends in `s`, which could mean south, unless its minutes are marked `m`, as in
+  `16d42m58s`. That `s` is seconds, and south is always a minus sign.
+- A number with more than two digits before any point, as in `-0049`. Write `-00:49`. The degrees of
+  a right ascension may have three.
 
 An optional `minutes` column gives a star its own length in a running order, as a whole number from
 1 to 240. A blank means `--each`. Without `--each`, the column is ignored.

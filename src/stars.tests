@@ -140,6 +140,27 @@ test "an angle that's ambiguous or out of range is refused" {
   ) is none
 }
 
+test "minutes and seconds have to begin with a digit, but hours and degrees needn't" {
+  expect parse_right_ascension(each("6h.75", "101°.29", "6h45m.9", "6:.5", "6 45 .5")) is none
+  expect parse_declination(each("-16°.716", "16d .5m", "16:42:.5")) is none
+  expect parse_right_ascension(each(".5h", "0h30.", "0:30:0.0")) == 7.5
+  expect parse_declination("-.5") == -0.5
+}
+
+test "a declination can only end in s if its minutes are marked m" {
+  expect parse_declination(each("16:30:00s", "16 30 00 s", "-16d30'00s", "16d30 00s")) is none
+  expect parse_declination(each("16d30m00s", "16° 30m 00 s", "16:30m00s", "16:30:00\"")) == 16.5
+  expect parse_right_ascension("06:30:00s") == 97.5
+}
+
+test "a number has two digits at most before its point, or three as a right ascension's degrees" {
+  expect parse_right_ascension(
+    each("006h", "006:30", "0097.5d", "6h030m", "97d030m", "6:30:000", "97d30m000.0s")
+  ) is none
+  expect parse_declination(each("-0049", "049", "+045d", "045°", "016.5", "16:030")) is none
+  expect parse_right_ascension(each("097.500d", "097 °30′", "06.500h", "06:30:00.000")) == 97.5
+}
+
 test "minutes of arc with no unit before them aren't taken for minutes of time" {
   expect parse_right_ascension("10 41′ 05\u{2033}") is none
 }
