@@ -534,6 +534,18 @@ test "a position that could be misread is refused with its line" with scenarios 
   })
 }
 
+test "ditto marks are refused at the first of them, and swallow no star" with scenarios {
+  star_list = """
+    name,type,ra,dec
+    Betelgeuse,"star, red",05:55:10.3,+07:24:25
+    Vega,",18:36:56.3,+38:47:01
+    Sirius,",06:45:08.9,-16:42:58
+    """
+  with_tool(() => {
+    expect refusal_of(star_list).starts_with("horizon: stars:3: a quote isn't closed")
+  })
+}
+
 test "a running order has each slot and move, and says why the other stars are left out"
     with scenarios {
   star_list = """
