@@ -1,3 +1,4 @@
+import random
 import tzdata
 import ./night
 import ./sky { Place }
@@ -192,6 +193,39 @@ test "columns are found by name, and others are ignored" {
       position: Equatorial { right_ascension: 180.0, declination: -30.0 },
     },
   ]
+}
+
+test "each line is a star of its own, or the first with a stray quote is refused" (seed: u64) {
+  var rng = random.new(seed)
+  var rows: List<List<Text>> = [["type", "name", "ra", "notes", "dec", "at", "seen"]]
+  var stars = List<Star>()
+  for index in 0..1 + rng.below(5) {
+    rows.push(["", "s{index}", "{index}h", "faint", "{index}", "12:0{index}", ""])
+    position = Equatorial { right_ascension: F64(15 * index), declination: F64(index) }
+    stars.push(Star { name: "s{index}", position, at: index })
+  }
+
+  // Stray quotes are often in one column, as ditto marks are, and some cells are rightly quoted.
+  (ending, usual_column) = (each("\n", "\r\n"), rng.below(7))
+  var text = "", line = 0, first_stray: Int? = none
+  for row in rows {
+    var cells = row.map(cell => if rng.below(4) == 0 { "\"{cell}\"" } else { cell })
+    blank_lines = rng.below(2)
+    line += blank_lines + 1
+    if rng.below(3) == 0 {
+      column = if rng.below(4) == 0 { rng.below(7) } else { usual_column }
+      cells[column] = ["\"", "\"{row[column]}", "{row[column]}\""][rng.below(3)]
+      first_stray = first_stray else line
+    }
+
+    text.add(ending.repeat(blank_lines) + cells.join(",") + ending)
+  }
+
+  if first_stray is some(stray) {
+    expect refusal(text, for_order: dial_of()).starts_with("f:{stray}: ")
+  } else {
+    expect parse(text, for_order: dial_of()) == stars
+  }
 }
 
 test "a mistake is refused with its line" {
