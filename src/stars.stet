@@ -17,9 +17,27 @@ pub data Star { name: Text, position: Equatorial, minutes: Minutes? = none, at: 
 // Only a running order has a use for minutes and times, and it gives its night's dial to read the
 // times by. Any other plan ignores whatever is in those columns.
 pub fn parse(text: Str, for_order: Dial? = none) -> List<Star> {
-  read_rows(text, for_order) catch csv.ParseError(e) {
-    fail Mistake { line: e.line, message: "{e.kind.message()}" }
+  read_rows(up_to_open_quote(text), for_order) catch csv.ParseError(e) {
+    detail = if e.kind == :unclosed_quote {
+      ", and a cell can't run on to another line"
+    } else {
+      ""
+    }
+
+    fail Mistake { line: e.line, message: "{e.kind.message()}{detail}" }
   }
+}
+
+// CSV lets a quoted cell take in the lines after it, and so their stars. Ending the text with the
+// first line that leaves a quote open has the reader refuse that line, after any mistake above it.
+fn up_to_open_quote(text: Str) -> Str {
+  var is_quoted = false
+  for at, byte in text.bytes {
+    if byte == '"' { is_quoted = not is_quoted }
+    if is_quoted and byte is '\n' | '\r' { return text[..at] }
+  }
+
+  text
 }
 
 fn read_rows(text: Str, for_order: Dial?) -> List<Star> {

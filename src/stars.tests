@@ -195,6 +195,20 @@ test "columns are found by name, and others are ignored" {
   ]
 }
 
+test "a cell that runs on is refused where it opens, however its line ends" {
+  (ending, header) = (each("\n", "\r\n", "\r"), "name,ra,dec,notes\n")
+  message = "a quote isn't closed, and a cell can't run on to another line"
+  expect refusal("{header}a,1h,1,\"red,{ending}and faint\"\nb,2h,2,") == "f:2: {message}"
+  expect refusal("{header}a,1h,1,\n\n\"b{ending}\",2h,2,") == "f:4: {message}"
+  expect refusal("name,ra,dec,\"my{ending}notes\"\na,1h,1,") == "f:1: {message}"
+  expect refusal("{header}a,1,1,\nb,1h,1,\"{ending}c,2h,2,\"").starts_with("f:2: '1' isn't a right")
+}
+
+test "a quoted cell can have quotes of its own" {
+  stars = parse("name,ra,dec\n\"\"\"a\"\"\",1h,\"1°30'00\"\"\"\nb,2h,2\n")
+  expect stars.map(star => (star.name, star.position.declination)) == [("\"a\"", 1.5), ("b", 2.0)]
+}
+
 test "each line is a star of its own, or the first with a stray quote is refused" (seed: u64) {
   var rng = random.new(seed)
   var rows: List<List<Text>> = [["type", "name", "ra", "notes", "dec", "at", "seen"]]
