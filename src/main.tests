@@ -812,6 +812,28 @@ test "a set time can be after midnight, with its own minutes and at any spot" wi
   })
 }
 
+test "an invisible space beside a heading loses no set time or minutes" with scenarios {
+  dec = each("dec", "dec\u{a0}")
+  star_list = """
+    name,ra,{dec},\u{200b}minutes,at\u{a0}
+    Orion Nebula,05h35m17s,-05d23m28s,30,21:30
+    Polaris,02 31 49.1,+89 15 51,,
+    """
+  options = "--date 2027-01-08 --from 21:00 --until 22:30 --each 10 garden"
+  with_tool(() => {
+    expect order_for(star_list, options) == """
+      Night of 2027-01-08 at 51.48°N 0.10°W, with times in Europe/London
+      Watching in the dark: 21:00-22:30
+
+      RUNNING ORDER
+      When         Star          Spot    Look  Height
+      21:00-21:09  Polaris       Garden  N        52°
+      21:30-21:59  Orion Nebula  Garden  SSE      32°
+
+      """
+  })
+}
+
 test "set times are kept in a long list" with scenarios {
   star_list = """
     name,ra,dec,at
