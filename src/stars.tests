@@ -262,6 +262,40 @@ test "a star has its own minutes, unless they're blank or there's no such column
   expect parse("name,ra,dec\na,1h,1", for_order: dial_of())[0].minutes is none
 }
 
+// Unicode's spaces, apart from those that end a line, and then what has no width.
+const spaces = "\t\u{b}\u{c} \u{85}\u{a0}\u{1680}\u{2000}\u{2001}\u{2002}\u{2003}\u{2004}\u{2005}"
+  + "\u{2006}\u{2007}\u{2008}\u{2009}\u{200a}\u{2028}\u{2029}\u{202f}\u{205f}\u{3000}"
+
+const unseen = "\u{ad}\u{180e}\u{200b}\u{200c}\u{200d}\u{200e}\u{200f}\u{2060}\u{feff}"
+
+// The same heading to the eye.
+fn disguised(heading: Str, edit rng: random.Rng) -> Text {
+  (at_ends, inside) = ((spaces + unseen).char_list(), unseen.char_list())
+  var text = ""
+  for _ in 0..rng.below(4) { text.push_char(at_ends[rng.below(at_ends.size)]) }
+  for letter in heading.chars {
+    if rng.below(8) == 0 { text.push_char(inside[rng.below(inside.size)]) }
+    text.push_char(letter)
+  }
+
+  for _ in 0..rng.below(4) { text.push_char(at_ends[rng.below(at_ends.size)]) }
+  text
+}
+
+test "headings that look alike mean the same, and can't be used together" (seed: u64) {
+  var rng = random.new(seed)
+  headings = ["name", "ra", "dec", "minutes", "at", "time"]
+  header = headings.map(heading => disguised(heading, edit rng)).join(",")
+  position = Equatorial { right_ascension: 15.0, declination: 2.0 }
+  expect parse("{header}\na,1h,2,30,21:30,22:00", for_order: dial_of())
+    == [Star { name: "a", position, minutes: 30, at: 570 }]
+
+  for heading in headings {
+    expect refusal("{header},{disguised(heading, edit rng)}\na,1h,2,30,21:30,22:00,")
+      == "f:1: two columns have the same name"
+  }
+}
+
 test "bad minutes are refused with their line, but only if they're wanted" {
   minutes = each("0", "241", "-5", "7.5", "10m", "1e1", "1_0", "ten", "99999999999999999999")
   text = "name,ra,dec,minutes\na,1h,1,5\n\nb,1h,1,{minutes}"
