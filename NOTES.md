@@ -32,7 +32,7 @@
 13. A star with a time never has a slot that starts at any other.
 14. A list with no times in it gives the same answer as one with no `at` column.
 15. A position is read as it's written, or refused with its line.
-16. No star or set time in my list is lost to a stray quote.
+16. No star or set time in my list is lost to a stray quote or an invisible space.
 
 ## Other rules
 
@@ -66,6 +66,8 @@
   with no unit and a mark for minutes or seconds of arc, as in `10 41′`.
 - An option that's given twice is refused by name, even with the same value.
 - Sketches and star lists have to be UTF-8.
+- A character of no width, such as a zero-width space or a soft hyphen, doesn't count inside a
+  heading either, since it would lose the column just as it would at an end.
 - A carriage return inside a quoted cell counts as running on to another line, even by itself.
 - Two stars, or two spots, can't have the same name. Capitals count, as in e Car and E Car, but
   spaces at the ends and the way that an accent was typed don't.

@@ -138,6 +138,9 @@ These could be misread, so they're refused with their line:
 - A number with more than two digits before any point, as in `-0049`. Write `-00:49`. The degrees of
   a right ascension may have three.
 
+Spaces of any kind, zero-width ones too, don't count at the ends of a heading. Two headings that
+then match are refused. A column with any other heading, such as `time`, is ignored.
+
 Each star has one line. A cell that runs on to another, in any column or heading, is refused with
 the line where it opens. That rules out notes of several lines, and a lone `"` as a ditto mark.
 

@@ -42,7 +42,7 @@ fn up_to_open_quote(text: Str) -> Str {
 
 fn read_rows(text: Str, for_order: Dial?) -> List<Star> {
   var reader = csv.named_reader(text, ',')
-  reader.rename_columns(name => name.trim().lower_ascii())
+  reader.rename_columns(column_name)
   if not ["name", "ra", "dec"].all(column => reader.names.has(column)) {
     fail Mistake {
       line: reader.line,
@@ -65,6 +65,16 @@ fn read_rows(text: Str, for_order: Dial?) -> List<Star> {
   }
 
   stars
+}
+
+// A heading means what it looks like, so what can't be seen in it doesn't count.
+fn column_name(heading: Str) -> Text {
+  var visible = ""
+  for glyph in heading.chars {
+    if not unicode.is_default_ignorable(glyph) { visible.push_char(glyph) }
+  }
+
+  unicode.trim(visible).lower_ascii()
 }
 
 fn read_star(reader: csv.Reader, for_order: Dial?) -> Star {
