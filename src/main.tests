@@ -546,6 +546,34 @@ test "ditto marks are refused at the first of them, and swallow no star" with sc
   })
 }
 
+// The garden without its comment, and with one space lost from its bearings.
+fn slipped_garden() -> Text {
+  text = garden.utf8() else panic("the example is text")
+  text.lines()[1..].join("\n").replace("SE ", "SE")
+}
+
+test "a slip that passes for an overlap is pointed out, and the plan is kept" with scenarios {
+  with_tool(() => {
+    write_file("stars", "name,ra,dec\nSirius,06:45:08.9,-16:42:58\n")
+    write_file("garden.txt", slipped_garden())
+    tonight = "{london} --zone Europe/London --date 2027-01-08"
+    expect run_command("{tonight} --from 22:00 --until 23:00 --each 10 garden.txt")
+      == CommandResult {
+        stdout: """
+          Night of 2027-01-08 at 51.48°N 0.10°W, with times in Europe/London
+          Watching in the dark: 22:00-23:00
+
+          RUNNING ORDER
+          When         Star    Spot    Look  Height
+          22:00-22:09  Sirius  Garden  SSE      19°
+
+          """,
+        stderr: "horizon: garden.txt:19: a turn takes 71 of the 72 columns, "
+          + "and the rest are an overlap\n",
+      }
+  })
+}
+
 test "a running order has each slot and move, and says why the other stars are left out"
     with scenarios {
   star_list = """
