@@ -574,6 +574,29 @@ test "a slip that passes for an overlap is pointed out, and the plan is kept" wi
   })
 }
 
+test "a lost or doubled column never changes a plan without a word, if the first bearing is repeated"
+    with scenarios {
+  (is_in_bearings, copies) = (each(true, false), each(0, 2))
+  text = garden.utf8() else panic("the example is text")
+  with_tool(() => {
+    tonight = "{london} --date 2027-01-08 garden"
+    write_file("garden", garden)
+    intended = run_command(tonight)
+    expect intended.exit_code == 0 and intended.stderr == ""
+
+    for at in 4..76 {
+      lines = text.lines().map(line => {
+        is_slipped = if is_in_bearings { line.contains("NE") } else { line.has('|') }
+        if is_slipped { line[..at] + line[at..=at].repeat(copies) + line[at + 1..] } else { line }
+      })
+
+      write_file("garden", lines.join("\n"))
+      result = run_command(tonight)
+      expect result == intended or result.stderr.starts_with("horizon: garden:")
+    }
+  })
+}
+
 test "a running order has each slot and move, and says why the other stars are left out"
     with scenarios {
   star_list = """
@@ -1117,17 +1140,17 @@ test "the plan and the order are the model's, for any sketches, stars, place and
   with_tool(() => {
     for (name, text) in world.files() { write_file(name, text) }
     result = run_command(world.arguments())
-    expect result.exit_code == 0 and result.stderr == ""
+    expect result.exit_code == 0 and result.stderr == world.warnings()
     world.check(result.stdout)
 
     order = run_command(world.order_arguments())
-    expect order.exit_code == 0 and order.stderr == ""
+    expect order.exit_code == 0 and order.stderr == world.warnings()
     world.check_order(order.stdout, result.stdout)
 
     for (name, text) in with_times.files() { write_file(name, text) }
     expect run_command(world.arguments()) == result
     timed_order = run_command(world.order_arguments())
-    expect timed_order.exit_code == 0 and timed_order.stderr == ""
+    expect timed_order.exit_code == 0 and timed_order.stderr == world.warnings()
     with_times.check_order(timed_order.stdout, result.stdout)
   })
 }

@@ -143,6 +143,20 @@ pub fn World.order_arguments(self) -> Text {
   words
 }
 
+// What's on standard error with any plan or order. A drawing's bearings are on its last line.
+pub fn World.warnings(self) -> Text {
+  var text = ""
+  for spot in @spots {
+    (count, overlap) = (spot.drawing.count, spot.drawing.overlap)
+    if overlap > 0 {
+      text.add("horizon: {spot.name}:{spot.text.lines().size}: a turn takes {count} of the ")
+      text.add("{count + overlap} columns, and the rest are an overlap\n")
+    }
+  }
+
+  text
+}
+
 // Where the star is at each minute of the night, as a bearing and an altitude.
 fn World.path(self, star: Star) -> List<(F64, F64)> {
   List.filled_by(1440, minute => @observer.star(star.ra, star.dec, @start + 1m * minute))
