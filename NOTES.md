@@ -43,6 +43,8 @@
 - A lamp's glare is 10°, unless the sketch says otherwise.
 - Refraction doesn't count, since a sketch by eye is coarser than it.
 - Repeating the first bearing is optional. README.md says what can go unnoticed without it.
+- Overlaps are pointed out before the plan, in the order of the sketches, and even on a night with
+  no dark. They aren't when anything is refused.
 - It's dark while the Sun is more than 12° down, unless `--twilight` says otherwise.
 - A night runs from the Sun's mean noon to the next, so even a polar night lasts only 24 hours.
   `--from` and `--until` are times within that span, and both minutes are included. So where the

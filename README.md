@@ -117,12 +117,22 @@ out though another order would hold it. Set times apply in a long list too.
   wherever you like. If you repeat the first bearing, one turn is the distance between the two.
   Any columns left over at the right are an overlap: they have to match the first ones, and count
   once. If you don't repeat it, one turn is the picture's width, and the sketch is refused if the
-  bearings are spaced exactly for another. It's safest to repeat it. Without that, if the bearings
-  stop part of the way round and are rounded to a column, a doubled or missing column can go
-  unnoticed. What's drawn is then put at the wrong bearings, and a hidden star can be listed.
+  bearings are spaced exactly for another. It's safest to repeat it. Without that, bearings that are
+  rounded to a column can hide a doubled or missing column, even when they go all the way round.
+  What's drawn is then put at the wrong bearings, and a hidden star can be listed.
 - **Settings** are optional. `spot` is a name, which is otherwise the file's. `glare` is how many
   degrees around a lamp are too bright, which is otherwise 10. A whole cell is lost to glare if any
   part of it is nearer than that to the middle of a lamp's cell. The ruled line is optional too.
+
+A space that's lost from the bearings, or a column that's doubled, can look just like an overlap. So
+with any plan or running order, each sketch with an overlap gets a line on standard error, which
+names its line of bearings:
+
+    horizon: garden.txt:19: a turn takes 71 of the 72 columns, and the rest are an overlap
+
+The plan and the exit are the same as without it. If you meant that overlap, there's nothing to do.
+If you didn't, mend the sketch, or a hidden star can be listed. A column that's doubled or lost in
+the picture and the bearings alike leaves no overlap, and can pass for a turn of another width.
 
 ## A star list
 

@@ -108,12 +108,23 @@ fn read_outing(options: Options) -> Outing {
   outing
 }
 
+// A slip in a sketch can pass for an overlap, and only its author knows which was meant.
+fn warn_of_overlaps(files: [cli.File], spots: [Sketch]) {
+  for index, spot in spots {
+    overlap = spot.overlap else continue
+    warning = "{files[index].text()}:{overlap.line}: a turn takes {spot.mask.columns.count} of the "
+      + "{overlap.width} columns, and the rest are an overlap"
+    Log.line("horizon: {system.unquoted_line(warning)}")
+  }
+}
+
 fn main() -> u8 {
   options = cli.read<Options>("horizon", reject_repeats: true) catch e { return cli.report(e) }
   outing = read_outing(options) catch refusal {
     return io.report(2, "horizon: {system.unquoted_line(refusal.message)}")
   }
 
+  warn_of_overlaps(options.sketches, outing.spots)
   io.with_stdout(add => add(report.write(outing))) catch e {
     return io.report(3, "horizon: the output is incomplete: {e}")
   }

@@ -574,7 +574,19 @@ test "a slip that passes for an overlap is pointed out, and the plan is kept" wi
   })
 }
 
-test "a lost or doubled column never changes a plan without a word, if the first bearing is repeated"
+test "an overlap is pointed out on a night with no dark, but not with a refusal" with scenarios {
+  with_tool(() => {
+    write_file("garden", slipped_garden())
+    result = run_command("{greenwich} --date 2027-06-21 --twilight astronomical field garden")
+    expect result.exit_code == 0 and result.stderr.starts_with("horizon: garden:19: a turn takes")
+
+    tonight = "{greenwich} --date 2027-01-08"
+    expect refusal("{tonight} garden missing") == "horizon: missing: no such file or folder\n"
+    expect refusal("{tonight} --from 01:00 --until 23:00 garden").lines().size == 1
+  })
+}
+
+test "a slip in the bearings or the rows is never silent, if the first bearing is repeated"
     with scenarios {
   (is_in_bearings, copies) = (each(true, false), each(0, 2))
   text = garden.utf8() else panic("the example is text")
@@ -585,6 +597,9 @@ test "a lost or doubled column never changes a plan without a word, if the first
     expect intended.exit_code == 0 and intended.stderr == ""
 
     for at in 4..76 {
+      // Losing the first N leaves a good sketch that starts at NE, and repeats no bearing.
+      if is_in_bearings and copies == 0 and at == 4 { continue }
+
       lines = text.lines().map(line => {
         is_slipped = if is_in_bearings { line.contains("NE") } else { line.has('|') }
         if is_slipped { line[..at] + line[at..=at].repeat(copies) + line[at + 1..] } else { line }

@@ -7,7 +7,16 @@ import ./mask { Cell, Columns, Mask, Row }
 import ./mistake { Mistake }
 
 // `glyphs` has the character that was drawn in each of the mask's cells.
-pub data Sketch { name: Text, mask: Mask, glyphs: List<List<Char>>, labels: List<Label> }
+pub data Sketch {
+  name: Text,
+  mask: Mask,
+  glyphs: List<List<Char>>,
+  labels: List<Label>,
+  overlap: Overlap?,
+}
+
+// A picture that's `width` columns wide, which is more than the bearings on `line` give a turn.
+pub data Overlap { line: Int, width: Int }
 
 // One line of the picture. `indent` counts the characters up to and including its left bar.
 data DrawnRow { height: Height, indent: Int, glyphs: List<Char> }
@@ -96,6 +105,16 @@ fn Draft.finish(self, default_name: Str) -> Sketch {
     )
   }
 
+  // No column is dropped without a record of it, and there's no record unless one is.
+  claim if succeeds {
+    @bearings is some((line, _)) and @rows.last() is some(bottom) and match result.overlap {
+      some(overlap) => overlap.line == line
+        and overlap.width == bottom.glyphs.size
+        and result.mask.columns.count < overlap.width
+      none => result.mask.columns.count == bottom.glyphs.size
+    }
+  }
+
   // Each of its cells is what was drawn there.
   claim if succeeds { has_every_glyph(result.mask, @rows.reversed()) }
   claim if succeeds {
@@ -112,7 +131,8 @@ fn Draft.finish(self, default_name: Str) -> Sketch {
   bottom = rows.first() else fail Mistake { line: none, message: "there's no row between | bars" }
   (bearings_line, labels) = @bearings
     else fail Mistake { line: none, message: "there's no line of bearings under the panorama" }
-  columns = axes.fit_columns(labels, bottom.glyphs.size, bearings_line)
+  width = bottom.glyphs.size
+  columns = axes.fit_columns(labels, width, bearings_line)
   heights = rows.map(row => row.height)
   floors = axes.fit_floors(heights)
 
@@ -135,6 +155,7 @@ fn Draft.finish(self, default_name: Str) -> Sketch {
     mask,
     glyphs,
     labels: labels.filter(label => label.column <= columns.count),
+    overlap: if columns.count < width { Overlap { line: bearings_line, width } } else { none },
   }
 }
 

@@ -134,7 +134,9 @@ test "a top row is refused just if it's at 90, with a wall or branches over open
 
 test "a column that's drawn at both edges counts once" {
   single = parse("45 |%       |\n 0 |#   #  #|\n    N E S W N", "")
-  expect parse("45 |%       %|\n 0 |#   #  ##|\n    N E S W N", "") == single
+  expect parse("45 |%       %|\n 0 |#   #  ##|\n    N E S W N", "")
+    == Sketch { ..single, overlap: Overlap { line: 3, width: 9 } }
+  expect single.overlap is none
   expect refusal("45 |%        |\n 0 |#   #  ##|\n    N E S W N")
     == "f:1: columns 1 and 9 have the same bearing, but are drawn differently"
 }
