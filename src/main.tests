@@ -1012,6 +1012,68 @@ test "a set time doesn't put a star ahead of one that's higher in the list" with
   })
 }
 
+test "a set time that's too low or outside the hours isn't blamed on a clash" with scenarios {
+  star_list = """
+    name,ra,dec,at
+    Orion Nebula,05:35:17,-05:23:28,21:30
+    Sirius,06:45:08.9,-16:42:58,20:00
+    Betelgeuse,05:55:10.3,+07:24:25,9:30
+    Polaris,02:31:49.1,+89:15:51,22:51
+    Pleiades,03:47:24,+24:07:00,21:35
+    Capella,05:16:41.4,+45:59:53,22:50
+    Canopus,06:23:57.1,-52:41:44,9:30
+    """
+  options = "--date 2027-01-08 --from 20:00 --until 23:00 --each 10 garden car-park"
+  with_tool(() => {
+    expect order_for(star_list, options) == """
+      Night of 2027-01-08 at 51.48°N 0.10°W, with times in Europe/London
+      Watching in the dark: 20:00-23:00
+
+      RUNNING ORDER
+      When         Star          Spot    Look  Height
+      21:30-21:39  Orion Nebula  Garden  SSE      32°
+      22:51-23:00  Polaris       Garden  N        52°
+
+      LEFT OUT
+      Star        Why
+      Sirius      too low at its time
+      Betelgeuse  its time is outside the hours
+      Pleiades    no room
+      Capella     no room
+      Canopus     never in view
+
+      """
+  })
+}
+
+test "a set slot that's hidden or unwatched, even in part, isn't blamed on a clash" with scenarios {
+  star_list = """
+    name,ra,dec,at
+    Sirius,06:45:08.9,-16:42:58,19:00
+    Betelgeuse,05:55:10.3,+07:24:25,22:14
+    Orion Nebula,05:35:17,-05:23:28,
+    Polaris,02:31:49.1,+89:15:51,22:52
+    """
+  options = "--date 2027-01-08 --from 19:00 --until 23:00 --each 10 garden"
+  with_tool(() => {
+    expect order_for(star_list, options) == """
+      Night of 2027-01-08 at 51.48°N 0.10°W, with times in Europe/London
+      Watching in the dark: 19:00-23:00
+
+      RUNNING ORDER
+      When         Star          Spot    Look  Height
+      19:11-19:20  Orion Nebula  Garden  SE       20°
+
+      LEFT OUT
+      Star        Why
+      Sirius      hidden at its time
+      Betelgeuse  hidden at its time
+      Polaris     its time is outside the hours
+
+      """
+  })
+}
+
 // Sirius is too low at 20:00, and behind the yard's wall from 22:05 to 01:01.
 test "a star that can't be seen throughout its set slot is left out, and isn't moved"
     with scenarios {
