@@ -5,7 +5,7 @@ import ./long_list
 import ./night { Night }
 import ./sketch { Sketch }
 import ./stars { Minutes, Star }
-import ./target { Lowest, Reason, is_usable }
+import ./target { Lowest, Reason, fits_alone, is_usable }
 
 // The order is the very best if at most this many stars could have a slot on their own.
 const exact_limit = 12
@@ -49,6 +49,16 @@ pub fn plan(night: Night, stars: [Star], spots: [Sketch], rules: Rules) -> Runni
 
   claim every star in 0..stars.size { result.mentions(star) == 1 }
 
+  // A clash is only blamed if the star could have had its slot on its own.
+  claim every each in result.left_out {
+    each.star < stars.size
+      and if each.reason == :no_room {
+        star = stars[each.star]
+        minutes = star.minutes else rules.each
+        fits_alone(night.track(star.position), spots, minutes, rules.lowest, star.at)
+      }
+  }
+
   targets = stars.map(star => {
     target.of(
       night.track(star.position),
@@ -69,6 +79,7 @@ fn arrange(agenda: Agenda, limit: Size) -> RunningOrder {
   }
 
   claim every star in 0..agenda.targets.size { result.mentions(star) == 1 }
+  claim every each in result.left_out { has_own_reason(agenda, each) }
 
   all_stars: List<Size> = List.filled_by(agenda.targets.size, star => star)
   possible = all_stars.filter(star => agenda.targets[star].is_possible())
@@ -78,10 +89,16 @@ fn arrange(agenda: Agenda, limit: Size) -> RunningOrder {
   RunningOrder { slots, left_out: left_out(agenda, slots), is_best: possible.size <= limit }
 }
 
+spec fn has_own_reason(agenda: Agenda, each: LeftOut) -> Bool {
+  each.star < agenda.targets.size and each.reason == agenda.targets[each.star].if_left_out
+}
+
 fn left_out(agenda: Agenda, slots: [Slot]) -> List<LeftOut> {
   claim every star in 0..agenda.targets.size {
     slots.count(slot => slot.stop.star == star) + result.count(each => each.star == star) == 1
   }
+
+  claim every each in result { has_own_reason(agenda, each) }
 
   var others = List<LeftOut>()
   for star, each in agenda.targets {

@@ -31,6 +31,22 @@ pub spec fn is_usable(mask: Mask, seen: Direction?, lowest: Int) -> Bool {
   seen is some(direction) and mask.view(direction) == :clear and direction.altitude >= lowest * 3600
 }
 
+// Whether some spot could give the star its slot, if it had the night to itself.
+pub spec fn fits_alone(
+  track: [Direction?],
+  spots: [Sketch],
+  minutes: Int,
+  lowest: Int,
+  at: Size?,
+) -> Bool {
+  any spot in spots {
+    any first in 0..=track.size - minutes {
+      (at is none or at == first)
+        and every minute in first..first + minutes { is_usable(spot.mask, track[minute], lowest) }
+    }
+  }
+}
+
 // Whether the minutes from `first` to `last` are all in one of the windows at this spot.
 pub spec fn Target.allows(self, spot: Int, first: Int, last: Int) -> Bool {
   0 <= spot < @windows.size
@@ -61,6 +77,8 @@ pub fn of(
       }
     }
   }
+
+  claim if result.if_left_out == :no_room { fits_alone(track, spots, minutes, lowest, at) }
 
   usable = spots.map(spot => usable_periods(spot.mask, track, lowest))
   windows = usable.map(periods => periods.filter(period => period.minutes() >= minutes))
