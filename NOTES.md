@@ -2,12 +2,7 @@
 
 ## Open questions
 
-- Should a set time put a star ahead of those above it in the list? It doesn't, since that would
-  break rule 12. So a highlight is left out if the stars above it need its time, and so is the lower
-  of two whose times clash. To be surest of a highlight, put it at the top of the list.
-- Should a star that can't be seen at its set time have a reason of its own? The four reasons are
-  still judged over all the watched hours, so one that could have had a slot at another time is
-  `no room`, even if it's hidden or too low at its own, or that's outside the watched hours.
+None.
 
 ## Rules that must always hold
 
@@ -33,6 +28,7 @@
 14. A list with no times in it gives the same answer as one with no `at` column.
 15. A position is read as it's written, or refused with its line.
 16. No star or set time in my list is lost to a stray quote or an invisible space.
+17. `no room` is only said of a star that would get its slot if listed alone.
 
 ## Other rules
 
@@ -94,6 +90,8 @@
 - A set time has one or two digits for the hour and two for the minute, so `24:00`, `21:5` and
   `21:30:00` are refused. Spaces at its ends don't count.
 - A set time that's shown twice means the first, even if only the second is watched.
+- A set slot that runs past the end of the night's 24 hours is outside the hours, even in a polar
+  night.
 - A night lasts 24 hours, so when the clocks go back, they never show some times near its noon.
   Those are refused as set times, like the ones that are skipped when they go forward.
 - A star that can't have a slot at its set time doesn't count toward the limit of 12.

@@ -79,10 +79,15 @@ recommendations and tracks. Adding `--from 20:00 --until 21:00 --each 10` to the
 - **Which stars.** Put your list in order of preference. Going down it, a star is kept if some order
   holds it together with all those kept above it.
 - **Which order.** The one with the fewest moves, and then the one that ends earliest.
-- **Left out.** Every other star has the first reason that applies: `never in view` at any spot,
-  `too low` whenever it's in view, `too brief` for a whole slot at any spot, or `no room`. The
-  first three are about all the watched hours, so a star that could be seen, but not at its set
-  time, is `no room`.
+- **Left out.** Every other star has the first of these reasons that applies. The first three are
+  about all the watched hours, and the next three are about a star's slot at its set time.
+  - `never in view` at any spot.
+  - `too low` whenever it's in view.
+  - `too brief` for a whole slot at any spot.
+  - `its time is outside the hours`, if any minute of that slot isn't watched.
+  - `hidden at its time`, if no one spot has the star in clear view throughout.
+  - `too low at its time`, if no one spot has it clear and high enough throughout.
+  - `no room` otherwise, which means that it would get its slot if it were listed alone.
 
 **That choice is exact when at most 12 stars could have a slot on their own.** With more, the output
 ends with `This may not be the best order.` The first 12 of those are still kept or left out as

@@ -1077,11 +1077,19 @@ test "a set slot that's hidden or unwatched, even in part, isn't blamed on a cla
 // Sirius is too low at 20:00, and behind the yard's wall from 22:05 to 01:01.
 test "a star that can't be seen throughout its set slot is left out, and isn't moved"
     with scenarios {
-  at = each("21:57", "23:30", "20:00", "01:55", "02:10", "15:00")
+  (at, reason) = each(
+    ("21:57", "hidden at its time"),
+    ("23:30", "hidden at its time"),
+    ("20:00", "too low at its time"),
+    ("01:55", "its time is outside the hours"),
+    ("02:10", "its time is outside the hours"),
+    ("15:00", "its time is outside the hours"),
+  )
+
   with_tool(() => {
     star_list = "name,ra,dec,at\nSirius,06:45:08.9,-16:42:58,{at}\n"
     expect order_for(star_list, "--date 2027-01-08 --until 02:00 --each 10 yard")
-      .ends_with("17:33-02:00\n\nLEFT OUT\nStar    Why\nSirius  no room\n")
+      .ends_with("17:33-02:00\n\nLEFT OUT\nStar    Why\nSirius  {reason}\n")
   })
 }
 
@@ -1089,7 +1097,7 @@ test "a set time means its first showing, even if only the second is watched" wi
   with_tool(() => {
     star_list = "name,ra,dec,at\nCastor,07:34:36,+31:53:18,01:30\n"
     expect order_for(star_list, "--date 2027-10-30 --from 01:45 --each 10 field")
-      .ends_with("Castor  no room\n")
+      .ends_with("Castor  its time is outside the hours\n")
   })
 }
 
@@ -1122,7 +1130,8 @@ test "a star that can't keep its set time doesn't count toward the limit" with s
     twelve =
       "name,ra,dec,at\n" + List.filled_by(12, index => "Star {index},{index}h,80,\n").join("")
     options = "--date 2027-01-08 --each 10 field"
-    expect order_for(twelve + "Last,0h,80,15:00", options).ends_with("Last  no room\n")
+    expect order_for(twelve + "Last,0h,80,15:00", options)
+      .ends_with("Last  its time is outside the hours\n")
     output = order_for(twelve + "Last,0h,80,22:00", options)
     expect output.contains("22:00-22:09  Last") and output.ends_with("the best order.\n")
   })

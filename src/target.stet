@@ -9,11 +9,14 @@ import ./viewing { Period, clear_periods, runs }
 pub type Lowest = Int where 0 <= it <= 89, "has to be from 0 to 89"
 
 // Why a star has no slot. The first that applies is given.
-pub table Reason | words: Str {
-  never_in_view  | "never in view"
-  too_low        | "too low"
-  too_brief      | "too brief"
-  no_room        | "no room"
+pub table Reason  | words: Str {
+  never_in_view   | "never in view"
+  too_low         | "too low"
+  too_brief       | "too brief"
+  outside_hours   | "its time is outside the hours"
+  hidden_at_time  | "hidden at its time"
+  too_low_at_time | "too low at its time"
+  no_room         | "no room"
 }
 
 pub data Target {
@@ -31,6 +34,18 @@ pub spec fn is_usable(mask: Mask, seen: Direction?, lowest: Int) -> Bool {
   seen is some(direction) and mask.view(direction) == :clear and direction.altitude >= lowest * 3600
 }
 
+spec fn is_usable_for(
+  mask: Mask,
+  track: [Direction?],
+  first: Int,
+  minutes: Int,
+  lowest: Int,
+) -> Bool {
+  0 <= first
+    and first + minutes <= track.size
+    and every minute in first..first + minutes { is_usable(mask, track[minute], lowest) }
+}
+
 // Whether some spot could give the star its slot, if it had the night to itself.
 pub spec fn fits_alone(
   track: [Direction?],
@@ -41,8 +56,7 @@ pub spec fn fits_alone(
 ) -> Bool {
   any spot in spots {
     any first in 0..=track.size - minutes {
-      (at is none or at == first)
-        and every minute in first..first + minutes { is_usable(spot.mask, track[minute], lowest) }
+      (at is none or at == first) and is_usable_for(spot.mask, track, first, minutes, lowest)
     }
   }
 }
@@ -78,7 +92,10 @@ pub fn of(
     }
   }
 
-  claim if result.if_left_out == :no_room { fits_alone(track, spots, minutes, lowest, at) }
+  claim (result.if_left_out == :no_room) == result.is_possible()
+  claim if result.is_possible() { fits_alone(track, spots, minutes, lowest, at) } by {
+    window_fits(result, track, spots, lowest, at)
+  }
 
   usable = spots.map(spot => usable_periods(spot.mask, track, lowest))
   windows = usable.map(periods => periods.filter(period => period.minutes() >= minutes))
@@ -95,7 +112,48 @@ pub fn of(
   first = at else return Target { minutes, windows, if_left_out }
   slot = Period { first, last: first + minutes - 1 }
   set_windows = windows.map(periods => narrowed(periods, slot))
-  Target { minutes, windows: set_windows, if_left_out, has_set_time: true }
+  is_time_at_fault = if_left_out == :no_room and set_windows.all(periods => periods.is_empty())
+  Target {
+    minutes,
+    windows: set_windows,
+    if_left_out: if is_time_at_fault { why_unusable(track, spots, slot) } else { if_left_out },
+    has_set_time: true,
+  }
+}
+
+// The start of any window is a slot that the star could have.
+proof fn window_fits(target: Target, track: [Direction?], spots: [Sketch], lowest: Int, at: Size?) {
+  require target.windows.size == spots.size
+  require every spot, periods in target.windows {
+    every window in periods {
+      (at is none or at == window.first)
+        and window.last < track.size
+        and every minute in window.first..=window.last {
+          is_usable(spots[spot].mask, track[minute], lowest)
+        }
+    }
+  }
+
+  claim if target.is_possible() { fits_alone(track, spots, target.minutes, lowest, at) }
+
+  if target.windows.find_where(periods => not periods.is_empty()) is some(spot) {
+    first = target.windows[spot][0].first
+    prove is_usable_for(spots[spot].mask, track, first, target.minutes, lowest)
+  }
+}
+
+// For a set slot that no spot can hold.
+fn why_unusable(track: [Direction?], spots: [Sketch], slot: Period) -> Reason {
+  if slot.last >= track.size { return :outside_hours }
+
+  during = track[slot.first..=slot.last]
+  if during.any(seen => seen is none) { return :outside_hours }
+
+  is_clear = spots.any(spot => {
+    during.all(seen => seen is some(direction) and spot.mask.view(direction) == :clear)
+  })
+
+  if is_clear { :too_low_at_time } else { :hidden_at_time }
 }
 
 // A set time leaves a spot one window at most, which is the slot itself.

@@ -55,13 +55,34 @@ test "a set time leaves just its own slot, at each spot that shows the star thro
   expect target.is_possible() == is_in_yard
 }
 
-test "a set time doesn't change the reason that a star is left out" {
+test "a set time doesn't change the first three reasons" {
   track = south([5 * degree, 15 * degree, 15 * degree, none, 15 * degree])
   at = each(0..5)
   expect of(track, [well()], 1, 0, at).if_left_out == :never_in_view
   expect of(track, [well(), yard()], 1, 16, at).if_left_out == :too_low
   expect of(track, [well(), yard()], 3, 15, at).if_left_out == :too_brief
-  expect of(track, [well(), yard()], 2, 15, at).if_left_out == :no_room
+}
+
+test "after those, a star gets the first reason that applies to its slot at its set time" {
+  (below, low, high) = (-degree, 5 * degree, 15 * degree)
+  track = south([none, below, low, high, high, none, high])
+  (at, reason) = each(
+    (0, Reason.outside_hours),
+    (1, Reason.hidden_at_time),
+    (2, Reason.too_low_at_time),
+    (3, Reason.no_room),
+    (4, Reason.outside_hours),
+    (5, Reason.outside_hours),
+    (6, Reason.outside_hours),
+  )
+
+  expect of(track, [well(), yard()], 2, 15, at).if_left_out == reason
+}
+
+test "a set slot is hidden if two spots each show only a part of it" {
+  porch = sketch.parse("30 |########|\n 0 |        |\n    N E S W", "porch")
+  track = south([20 * degree, 40 * degree, 40 * degree])
+  expect of(track, [porch, well()], 2, each(10, 25), 0).if_left_out == :hidden_at_time
 }
 
 test "a star that's only high while it's hidden is too low" {

@@ -466,6 +466,7 @@ pub fn World.check_order(self, output: Str, plan: Str) {
 
   at_any_height = @puzzle(plan, -90.0)
   at_any_time = Puzzle { ..puzzle, wishes: puzzle.wishes.map(wish => Wish { ..wish, at: none }) }
+  watched = @check_hours(plan.lines()[1])
   for at, star in others {
     expect left_out[at][1]
       == if not has_a_minute(at_any_height.wishes[star]) {
@@ -474,6 +475,12 @@ pub fn World.check_order(self, output: Str, plan: Str) {
         "too low"
       } else if at_any_time.insertions([], star).is_empty() {
         "too brief"
+      } else if has_unwatched_time(puzzle.wishes[star], watched) {
+        "its time is outside the hours"
+      } else if at_any_height.insertions([], star).is_empty() {
+        "hidden at its time"
+      } else if puzzle.insertions([], star).is_empty() {
+        "too low at its time"
       } else {
         "no room"
       }
@@ -489,6 +496,11 @@ fn rows_under(title: Str, output: Str) -> List<List<Text>> {
 }
 
 fn has_a_minute(wish: Wish) -> Bool { wish.is_usable.any(strip => strip.has(true)) }
+
+fn has_unwatched_time(wish: Wish, watched: [Span]) -> Bool {
+  first = wish.at else return false
+  List.filled_by(wish.minutes, gone => includes(watched, first + gone)).has(false)
+}
 
 // A star can be used in the minutes that the plan lists, while it's at least this high.
 fn World.puzzle(self, plan: Str, lowest: F64) -> Puzzle {
