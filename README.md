@@ -191,7 +191,9 @@ that's dark and within `--from` and `--until`.
 it's accepted:
 
 - Each drawn character is in its own row and column of the mask, and only a space or a dot is open
-  sky. Every column of an overlap matches the one that it repeats, and counts once.
+  sky. Every column of an overlap matches the one that it repeats, and counts once. An overlap is
+  recorded, with its line of bearings, just when a turn is narrower than the picture. Printing the
+  warning is only tested.
 - The first bearing is at the middle of its column, and each other is in the column above it, to
   within an arcsecond. One turn ends where the first bearing is repeated, or else at the right bar.
   If the bearings stand exactly on the middles of some number of columns, the mask has that many.
@@ -226,9 +228,12 @@ it's accepted:
 - Once a star's set time has been read from the list, its slot starts at no other. A time that the
   night's clocks show always means the first minute when they do. Finding the `at` column is only
   tested, and under any other heading, its times are ignored without a warning.
+- `no room` is only said of a star that some spot shows, clear and high enough, for a whole slot of
+  watched minutes, starting at its set time if it has one. That it's then kept when it's listed
+  alone is only tested.
 
 An empty order would meet those too. Which stars are kept, even those with set times, in what order,
-and the reason given for leaving one out, are only tested.
+and which of the other reasons is given for leaving one out, are only tested.
 
 ### Checked at run time
 
@@ -247,7 +252,11 @@ command would stop with a panic.
   glare. That holds to within 0.001°, since a star is placed in its cell by whole arcseconds.
 - **That a repeated option, a repeated name or a distant year is refused.**
 - **Reading a star list,** on examples and on generated positions, and with every set time on three
-  nights, two of them when the clocks change.
+  nights, two of them when the clocks change. Generated positions in many catalogs' notations have
+  to be read as they were meant or refused. Generated lists have stray quotes, or invisible spaces
+  in their headings.
+- **The warning about an overlap,** by the model of the whole command, and by losing or doubling
+  each column of the example garden's bearings or rows.
 - **Where the stars and the Sun are,** against the worked examples in Meeus's *Astronomical
   Algorithms*, and against other formulas (src/almanac.tests) for any place from 1800 to 2200. Those
   agree to 0.002° for a star and 0.02° for the Sun. Both sets were written from memory, and neither
