@@ -39,15 +39,16 @@ are hidden. The recommended spot has the most clear minutes.
 | Option | Meaning |
 |-|-|
 | `--lat`, `--lon` | Degrees, with north and east positive. |
-| `--date` | The evening on which the night begins, from 1800-01-01 to 2200-12-31. |
+| `--date` | The evening on which the night begins, from 1800-01-01 to 2200-12-31. Any other date is refused with those years, and text that isn't a date is refused as that. |
 | `--zone` | The time zone for all times. The default is UTC. |
 | `--twilight` | `civil`, `nautical` (the default) or `astronomical`: the Sun has to be 6°, 12° or 18° down. |
-| `--from`, `--until` | When the club is out, as in `--from 21:00 --until 01:30`. A night runs from the Sun's noon to the next, which may not be 12:00. |
+| `--from`, `--until` | When the club is out, as in `--from 21:00 --until 01:30`. A night runs from the Sun's noon to the next, which may not be 12:00. If the clocks show a time twice, `--from` means the first and `--until` the second. |
 | `--each` | Prints a running order, with this many minutes for each star, from 1 to 240. |
 | `--move` | The minutes that changing spots takes, from 1 to 240. The default is 10. It needs `--each`. |
 | `--lowest` | How many degrees high a star has to be for its slot, from 0 to 89. The default is 10. It needs `--each`. |
 
-An option that's given twice is refused, so put all your stars in one list.
+An option that's given twice is refused by name, even with the same value, so put all your stars in
+one list.
 
 It exits with 0 after a plan, 2 for a mistake in an option or a file, and 3 if output was lost. If
 its reader goes away, as with `| head`, it ends quietly with 141.
@@ -89,11 +90,12 @@ recommendations and tracks. Adding `--from 20:00 --until 21:00 --each 10` to the
   - `too low at its time`, if no one spot has it clear and high enough throughout.
   - `no room` otherwise, which means that it would get its slot if it were listed alone.
 
-**That choice is exact when at most 12 stars could have a slot on their own.** With more, the output
-ends with `This may not be the best order.` The first 12 of those are still kept or left out as
-above, and no star is left out that could be put in anywhere, at any spot, by changing only the
-other slots' times. Moves are few, but may not be the fewest, and a star after those 12 may be left
-out though another order would hold it. Set times apply in a long list too.
+**That choice is exact when at most 12 stars could have a slot on their own,** at their set times if
+they have them. With more, the output ends with `This may not be the best order.` The first 12 of
+those are still kept or left out as above, and no star is left out that could be put in anywhere, at
+any spot, by changing only the other slots' times. Moves are few, but may not be the fewest, and a
+star after those 12 may be left out though another order would hold it. Set times apply in a long
+list too.
 
 ## A sketch
 
