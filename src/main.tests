@@ -3,10 +3,24 @@ import random
 import server/scenarios { CommandResult, run_command, start_command, write_file }
 import ./world { World }
 
+// Two places a tenth of a degree apart. Each also names the star list and the time zone.
+const greenwich = "--stars stars --lat 51.48 --lon 0 --zone Europe/London"
+const london = "--stars stars --lat 51.48 --lon -0.1 --zone Europe/London"
+
+// The usual night, and one that never gets dark enough at those places.
+const tonight = "--date 2027-01-08"
+const light_night = "--date 2027-06-21 --twilight astronomical"
+
 const open_field = "spot: Field\n45 |        |\n 0 |        |\n    N E S W\n"
 
 // A wall from 157.5° to 202.5° that's 30° high, under branches that begin at 60°.
 const yard = "spot: Yard\n60 |%%%%%%%%|\n30 |        |\n 0 |    #   |\n    N E S W\n"
+
+// A wall up to 30° all the way around. It has no name but its file's.
+const well = "30 |        |\n 0 |########|\n    N E S W"
+
+const garden: Str = embed "../examples/garden.txt"
+const car_park: Str = embed "../examples/car-park.txt"
 
 const winter_stars = """
   name,ra,dec
@@ -15,31 +29,59 @@ const winter_stars = """
   Canopus,06:23:57.1,-52:41:44
   """
 
-const greenwich = "--stars stars --lat 51.48 --lon 0 --zone Europe/London"
-const london = "--stars stars --lat 51.48 --lon -0.1"
+const just_capella = "name,ra,dec\nCapella,05:16:41.4,+45:59:53\n"
+const just_sirius = "name,ra,dec\nSirius,06:45:08.9,-16:42:58\n"
+const just_vega = "name,ra,dec\nVega,18:36:56.3,+38:47:01\n"
 
+// The garden without its comment, and with one space lost from its bearings.
+fn slipped_garden() -> Text { garden.lines()[1..].join("\n").replace("SE ", "SE") }
+
+// Plays a scene on a machine that has the command and these files.
 fn with_tool(scene: fn()) {
-  files = [("field", open_field), ("yard", yard), ("stars", winter_stars)]
+  files = [
+    ("field", open_field),
+    ("yard", yard),
+    ("well", well),
+    ("garden", garden),
+    ("car-park", car_park),
+    ("stars", winter_stars),
+  ]
+
   scenarios.run(main, autostart: false, files: files.map(x => (x.0, x.1.bytes)), scene)
 }
 
-fn refusal(arguments: Str) -> Text {
+// The plan or the running order for these stars in London, which has to come with no warning.
+fn output_for_stars(star_list: Str, options: Str) -> Text {
+  write_file("stars", star_list)
+  result = run_command("{london} {options}")
+  expect result.exit_code == 0 and result.stderr == ""
+  result.stdout
+}
+
+// The message for a whole command line, which has to be refused.
+fn refusal_for_arguments(arguments: Str) -> Text {
   result = run_command(arguments)
   expect result.exit_code == 2 and result.stdout == ""
   result.stderr
 }
 
-// Changes one option of a good command line.
-fn refusal_with(option: Str, value: Str) -> Text {
-  (before, some(rest)) = "{greenwich} --date 2027-01-08 yard".cut_text("{option} ")
+// The same, for a good command line in which one option is given another value.
+fn refusal_for_option(option: Str, value: Str) -> Text {
+  (before, some(rest)) = "{greenwich} {tonight} yard".cut_text("{option} ")
     else panic("the command line has that option")
-  refusal("{before}{option} {value}{rest[rest.find_or_end(' ')..]}")
+  refusal_for_arguments("{before}{option} {value}{rest[rest.find_or_end(' ')..]}")
+}
+
+// The same, for a good command line with these stars in its list.
+fn refusal_for_stars(star_list: Str) -> Text {
+  write_file("stars", star_list)
+  refusal_for_arguments("{london} {tonight} garden")
 }
 
 // By hand: Sirius is due south at 23:33 and 22° high, and is up for 4h30m on each side of that.
 test "each star's periods are listed for each spot" with scenarios {
   with_tool(() => {
-    expect run_command("{greenwich} --date 2027-01-08 yard field").stdout.starts_with("""
+    expect run_command("{greenwich} {tonight} yard field").stdout.starts_with("""
       Night of 2027-01-08 at 51.48°N 0.00°E, with times in Europe/London
       Watching in the dark: 17:32-06:41
 
@@ -59,7 +101,7 @@ test "each star's periods are listed for each spot" with scenarios {
 
 test "each star gets a spot, or the reason that there's none" with scenarios {
   with_tool(() => {
-    expect run_command("{greenwich} --date 2027-01-08 yard field").stdout.contains("""
+    expect run_command("{greenwich} {tonight} yard field").stdout.contains("""
       RECOMMENDED SPOTS
       Star      Spot   In view  Longest period
       Sirius    Field    9h01m  19:03-04:03
@@ -67,8 +109,7 @@ test "each star gets a spot, or the reason that there's none" with scenarios {
       Canopus   none         -  below the horizon throughout
       """)
 
-    write_file("well", "30 |        |\n 0 |########|\n    N E S W")
-    expect run_command("{greenwich} --date 2027-01-08 well").stdout.contains("""
+    expect run_command("{greenwich} {tonight} well").stdout.contains("""
       Sirius    none        -  hidden at every spot
       Pleiades  well    7h50m  17:32-01:21
       """)
@@ -77,7 +118,7 @@ test "each star gets a spot, or the reason that there's none" with scenarios {
 
 test "the tracks are drawn on each spot's panorama" with scenarios {
   with_tool(() => {
-    expect run_command("{greenwich} --date 2027-01-08 yard").stdout.ends_with("""
+    expect run_command("{greenwich} {tonight} yard").stdout.ends_with("""
       Yard
       60 |%%%ppp%%|
       30 |  PP PP |
@@ -94,8 +135,7 @@ test "the tracks are drawn on each spot's panorama" with scenarios {
 test "the best spot can be anywhere in the list" with scenarios {
   spots = each("field yard well", "yard field well", "well yard field")
   with_tool(() => {
-    write_file("well", "30 |        |\n 0 |########|\n    N E S W")
-    expect run_command("{greenwich} --date 2027-01-08 {spots}").stdout.contains("""
+    expect run_command("{greenwich} {tonight} {spots}").stdout.contains("""
       Sirius    Field    9h01m  19:03-04:03
       Pleiades  Field   11h21m  17:32-04:52
       """)
@@ -105,7 +145,7 @@ test "the best spot can be anywhere in the list" with scenarios {
 test "tracks that share a cell are on numbered pictures" with scenarios {
   with_tool(() => {
     write_file("stars", "name,ra,dec\nMizar,13:23:56,+54:55:31\nAlcor,13:25:14,+54:59:17")
-    titles = run_command("{greenwich} --date 2027-01-08 field").stdout
+    titles = run_command("{greenwich} {tonight} field").stdout
       .lines()
       .filter(line => line.starts_with("Field"))
     expect titles.join(", ") == "Field (1 of 2), Field (2 of 2)"
@@ -114,7 +154,7 @@ test "tracks that share a cell are on numbered pictures" with scenarios {
 
 test "the heading says where the plan is for, and times are in UTC by default" with scenarios {
   with_tool(() => {
-    output = run_command("--stars stars --lat -33.45 --lon -70.67 --date 2027-01-08 field").stdout
+    output = run_command("--stars stars --lat -33.45 --lon -70.67 {tonight} field").stdout
     expect output.lines()[0] == "Night of 2027-01-08 at 33.45°S 70.67°W, with times in UTC"
   })
 }
@@ -136,15 +176,15 @@ test "times give their offset if both clocks have the same name" with scenarios 
 
 test "the club's hours narrow the night, but never reach into daylight" with scenarios {
   (options, hours) = each(
-    ("--date 2027-01-08 --from 22:00 --until 01:30", "22:00-01:30"),
-    ("--date 2027-01-08 --from 02:00", "02:00-06:41"),
-    ("--date 2027-01-08 --from 15:00 --until 11:00", "17:32-06:41"),
+    ("{tonight} --from 22:00 --until 01:30", "22:00-01:30"),
+    ("{tonight} --from 02:00", "02:00-06:41"),
+    ("{tonight} --from 15:00 --until 11:00", "17:32-06:41"),
     ("--date 2027-10-30 --from 01:15 --until 01:30", "01:15 BST-01:30 GMT"),
     ("--date 2027-10-30 --from 01:45 --until 01:15", "01:45 BST-01:15 GMT"),
     ("--date 2027-03-27 --from 22:00 --until 12:30", "22:00 GMT-05:31 BST"),
     ("--date 2027-10-30 --from 12:30 --until 21:00", "18:52 BST-21:00 BST"),
     ("--date 2027-10-30 --from 21:00 --until 12:30", "21:00 BST-05:36 GMT"),
-    ("--date 2027-01-08 --from 21:00:01 --until 22:00:59", "21:01-22:00"),
+    ("{tonight} --from 21:00:01 --until 22:00:59", "21:01-22:00"),
     ("--date 1800-01-08 --from 21:00 --until 23:00", "21:00-23:00"),
     ("--date 2027-03-27 --from 23:00 --until 01:30", "23:00 GMT-00:59 GMT"),
     ("--date 2027-03-27 --from 01:30 --until 03:00", "02:00 BST-03:00 BST"),
@@ -174,53 +214,55 @@ test "the club's hours hold when the clocks change as a polar night starts or en
 test "the club's hours can change the recommended spot" with scenarios {
   with_tool(() => {
     write_file("alley", "60 |#### ###|\n 0 |#### ###|\n    N E S W")
-    tonight = "{greenwich} --date 2027-01-08 yard alley"
-    expect run_command(tonight).stdout.contains("Sirius    Yard    6h04m  19:03-22:04")
-    expect run_command("{tonight} --from 22:00 --until 00:00").stdout
+    arguments = "{greenwich} {tonight} yard alley"
+    expect run_command(arguments).stdout.contains("Sirius    Yard    6h04m  19:03-22:04")
+    expect run_command("{arguments} --from 22:00 --until 00:00").stdout
       .contains("Sirius    alley    1h56m  22:05-00:00")
   })
 }
 
 test "a night that never gets dark says so" with scenarios {
   with_tool(() => {
-    expect run_command("{greenwich} --date 2027-06-21 --twilight astronomical field")
-      == CommandResult {
-        stdout: "Night of 2027-06-21 at 51.48°N 0.00°E, with times in Europe/London\n"
-          + "The sky isn't dark enough at any of the hours asked for, "
-          + "in a night that runs from 13:00 to 12:59.\n",
-      }
+    expect run_command("{greenwich} {light_night} field") == CommandResult {
+      stdout: "Night of 2027-06-21 at 51.48°N 0.00°E, with times in Europe/London\n"
+        + "The sky isn't dark enough at any of the hours asked for, "
+        + "in a night that runs from 13:00 to 12:59.\n",
+    }
   })
 }
 
 // In summer time, the Sun's noon is at 13:00, so 12:00 is in the night's last hour.
 test "a plan with no time in it says when the night starts and ends" with scenarios {
   with_tool(() => {
-    tonight = "{greenwich} --date 2027-04-10 --from 12:00"
+    arguments = "{greenwich} --date 2027-04-10 --from 12:00"
     night = "in a night that runs from 13:00 to 12:59"
-    expect run_command("{tonight} field").stdout.lines()[1]
+    expect run_command("{arguments} field").stdout.lines()[1]
       == "The sky isn't dark enough at any of the hours asked for, {night}."
-    expect refusal("{tonight} --until 23:00 field")
+    expect refusal_for_arguments("{arguments} --until 23:00 field")
       == "horizon: --from and --until leave no time, {night}\n"
   })
 }
 
 test "a bad option or file is refused, and no plan is printed" with scenarios {
   with_tool(() => {
-    tonight = "{greenwich} --date 2027-01-08"
     write_file("torn", yard.replace("30 |        |", "30 |   "))
-    expect refusal("{tonight} field torn") == "horizon: torn:3: a row has to end with a |\n"
-    expect refusal("{tonight} missing") == "horizon: missing: no such file or folder\n"
-    expect refusal("{tonight} yard yard") == "horizon: yard: there's already a spot called 'Yard'\n"
-    expect refusal_with("--stars", "yard").starts_with("horizon: yard:1: the first line")
-    expect refusal_with("--zone", "Mars").contains("'Mars' isn't a time zone")
-    expect refusal_with("--lat", "90.1").contains("--lat: has to be from -90 to 90")
-    expect refusal_with("--lon", "-181").contains("--lon: has to be from -180 to 180")
-    expect refusal_with("--lon", "nan").contains("--lon")
-    expect refusal_with("--date", "2027-02-29").contains("--date must be a date")
-    expect refusal("{tonight} --from 01:00 --until 23:00 yard").contains("leave no time")
+    expect refusal_for_arguments("{greenwich} {tonight} field torn")
+      == "horizon: torn:3: a row has to end with a |\n"
+    expect refusal_for_arguments("{greenwich} {tonight} missing")
+      == "horizon: missing: no such file or folder\n"
+    expect refusal_for_arguments("{greenwich} {tonight} yard yard")
+      == "horizon: yard: there's already a spot called 'Yard'\n"
+    expect refusal_for_option("--stars", "yard").starts_with("horizon: yard:1: the first line")
+    expect refusal_for_option("--zone", "Mars").contains("'Mars' isn't a time zone")
+    expect refusal_for_option("--lat", "90.1").contains("--lat: has to be from -90 to 90")
+    expect refusal_for_option("--lon", "-181").contains("--lon: has to be from -180 to 180")
+    expect refusal_for_option("--lon", "nan").contains("--lon")
+    expect refusal_for_option("--date", "2027-02-29").contains("--date must be a date")
+    expect refusal_for_arguments("{greenwich} {tonight} --from 01:00 --until 23:00 yard")
+      .contains("leave no time")
     skipped_hour = "--date 2027-03-27 --from 01:15 --until 01:45"
-    expect refusal("{greenwich} {skipped_hour} yard").contains("leave no time")
-    expect refusal(tonight).contains("SKETCH")
+    expect refusal_for_arguments("{greenwich} {skipped_hour} yard").contains("leave no time")
+    expect refusal_for_arguments("{greenwich} {tonight}").contains("SKETCH")
   })
 }
 
@@ -232,14 +274,15 @@ test "a date is accepted from 1800 to 2200, and any other is refused with those 
     }
 
     for date in ["2201-01-01", "1799-12-31", "9998-01-08", "9999-12-31", "0000-12-31"] {
-      expect refusal_with("--date", date).contains("--date: has to be in the years 1800 to 2200")
+      expect refusal_for_option("--date", date)
+        .contains("--date: has to be in the years 1800 to 2200")
     }
   })
 }
 
 test "a lamp dazzles the cells beside it, even if they're wider than its glare" with scenarios {
   with_tool(() => {
-    write_file("stars", "name,ra,dec\nSirius,06:45:08.9,-16:42:58\n")
+    write_file("stars", just_sirius)
     write_file(
       "yard.txt",
       """
@@ -252,8 +295,7 @@ test "a lamp dazzles the cells beside it, even if they're wider than its glare" 
           """,
     )
 
-    tonight = "{london} --date 2027-01-08 --zone Europe/London"
-    expect run_command("{tonight} --from 20:00 --until 03:00 yard.txt") == CommandResult {
+    expect run_command("{london} {tonight} --from 20:00 --until 03:00 yard.txt") == CommandResult {
       stdout: """
         Night of 2027-01-08 at 51.48°N 0.10°W, with times in Europe/London
         Watching in the dark: 20:00-03:00
@@ -289,7 +331,7 @@ test "a lamp dazzles the cells beside it, even if they're wider than its glare" 
 test "glare crosses the edges, and leaves open a cell that's exactly the radius away"
     with scenarios {
   with_tool(() => {
-    write_file("stars", "name,ra,dec\nVega,18:36:56.3,+38:47:01\n")
+    write_file("stars", just_vega)
     write_file(
       "lane.txt",
       """
@@ -305,8 +347,7 @@ test "glare crosses the edges, and leaves open a cell that's exactly the radius 
           """,
     )
 
-    tonight = "{london} --date 2027-01-08 --zone Europe/London"
-    expect run_command("{tonight} --from 18:00 --until 05:00 lane.txt") == CommandResult {
+    expect run_command("{london} {tonight} --from 18:00 --until 05:00 lane.txt") == CommandResult {
       stdout: """
         Night of 2027-01-08 at 51.48°N 0.10°W, with times in Europe/London
         Watching in the dark: 18:00-05:00
@@ -342,11 +383,9 @@ test "glare crosses the edges, and leaves open a cell that's exactly the radius 
   })
 }
 
-const capella = "name,ra,dec\nCapella,05:16:41.4,+45:59:53\n"
-
 test "a roof that's only in the row at 90 is refused with its line" with scenarios {
   with_tool(() => {
-    write_file("stars", capella)
+    write_file("stars", just_capella)
     write_file(
       "gazebo.txt",
       """
@@ -359,7 +398,7 @@ test "a roof that's only in the row at 90 is refused with its line" with scenari
         """,
     )
 
-    expect refusal("{london} --date 2027-01-08 --zone Europe/London gazebo.txt")
+    expect refusal_for_arguments("{london} {tonight} gazebo.txt")
       == "horizon: gazebo.txt:2: this row is at 90, and a height is a row's lower edge, "
         + "so the roof in column 1 belongs in the row below\n"
   })
@@ -367,7 +406,7 @@ test "a roof that's only in the row at 90 is refused with its line" with scenari
 
 test "a wall may go up into the row at 90" with scenarios {
   with_tool(() => {
-    write_file("stars", capella)
+    write_file("stars", just_capella)
     write_file(
       "tower.txt",
       """
@@ -381,7 +420,8 @@ test "a wall may go up into the row at 90" with scenarios {
         """,
     )
 
-    expect run_command("{london} --date 2200-12-31 --from 20:00 --until 02:00 tower.txt")
+    london_in_utc = "--stars stars --lat 51.48 --lon -0.1"
+    expect run_command("{london_in_utc} --date 2200-12-31 --from 20:00 --until 02:00 tower.txt")
       == CommandResult {
         stdout: """
           Night of 2200-12-31 at 51.48°N 0.10°W, with times in UTC
@@ -414,8 +454,8 @@ test "a wall may go up into the row at 90" with scenarios {
 
 test "a second star list is refused, and doesn't replace the first" with scenarios {
   with_tool(() => {
-    write_file("summer", "name,ra,dec\nVega,18:36:56.3,+38:47:01\n")
-    expect refusal("{greenwich} --stars summer --date 2027-01-08 yard")
+    write_file("summer", just_vega)
+    expect refusal_for_arguments("{greenwich} --stars summer {tonight} yard")
       .contains("--stars was given twice")
   })
 }
@@ -443,8 +483,8 @@ test "any option that's given twice is refused by name, even with the same value
     once = options.map(((name, value)) => "{name} {value}").join(" ") + " yard"
     expect run_command(once).exit_code == 0
     for (name, value) in options {
-      expect refusal("{name} {value} {once}").contains("{name} was given twice")
-      expect refusal("{once} {name}={value}").contains("{name} was given twice")
+      expect refusal_for_arguments("{name} {value} {once}").contains("{name} was given twice")
+      expect refusal_for_arguments("{once} {name}={value}").contains("{name} was given twice")
     }
   })
 }
@@ -453,38 +493,41 @@ test "two names that are printed alike are the same name" with scenarios {
   first = each("Caf\u{e9}", "Caf\u{e9}\u{a0}", "Cafe\u{301}")
   second = each("Caf\u{e9}", "Caf\u{e9}\u{a0}", "Cafe\u{301}")
   with_tool(() => {
-    tonight = "{greenwich} --date 2027-01-08"
     write_file("field", open_field.replace("Field", first))
     write_file("yard", yard.replace("Yard", second))
-    expect refusal("{tonight} field yard").starts_with("horizon: yard: there's already a spot")
+    expect refusal_for_arguments("{greenwich} {tonight} field yard")
+      .starts_with("horizon: yard: there's already a spot")
     write_file("field", open_field.replace("Field", "\u{a0}"))
-    expect refusal("{tonight} field") == "horizon: field:1: the spot's name is missing\n"
+    expect refusal_for_arguments("{greenwich} {tonight} field")
+      == "horizon: field:1: the spot's name is missing\n"
 
     write_file("stars", "name,ra,dec\n{first},1h,1\n{second},2h,2")
-    expect refusal("{tonight} yard").ends_with("is listed twice\n")
+    expect refusal_for_arguments("{greenwich} {tonight} yard").ends_with("is listed twice\n")
     write_file("stars", "name,ra,dec\n\u{a0},1h,1")
-    expect refusal("{tonight} yard") == "horizon: stars:2: the star's name is missing\n"
+    expect refusal_for_arguments("{greenwich} {tonight} yard")
+      == "horizon: stars:2: the star's name is missing\n"
 
     // Bayer's small letters and capitals are different stars.
     write_file("stars", "name,ra,dec\ne Car,1h,1\nE Car,2h,2")
-    expect run_command("{tonight} yard").exit_code == 0
+    expect run_command("{greenwich} {tonight} yard").exit_code == 0
   })
 }
 
 test "a file that isn't UTF-8 is refused with its line" with scenarios {
   with_tool(() => {
-    tonight = "{greenwich} --date 2027-01-08"
     latin1_degree: [u8] = [0xb0]
     write_file("old", concat(["45 |    |\n 0 |    |\n    0", latin1_degree, " S\n"]))
-    expect refusal("{tonight} old") == "horizon: old:3: it isn't UTF-8 text\n"
+    expect refusal_for_arguments("{greenwich} {tonight} old")
+      == "horizon: old:3: it isn't UTF-8 text\n"
     write_file("stars", concat(["name,ra,dec\nVega,18:37,38", latin1_degree, "\nMira,2h,-3"]))
-    expect refusal("{tonight} field") == "horizon: stars:2: it isn't UTF-8 text\n"
+    expect refusal_for_arguments("{greenwich} {tonight} field")
+      == "horizon: stars:2: it isn't UTF-8 text\n"
   })
 }
 
 test "a reader that goes away ends the tool quietly" with scenarios {
   with_tool(() => {
-    process = start_command("{greenwich} --date 2027-01-08 field")
+    process = start_command("{greenwich} {tonight} field")
     process.close_output()
     expect process.wait_for_exit(1m) == 141
   })
@@ -495,30 +538,10 @@ test "names can't send control codes to the terminal" with scenarios {
     write_file("field", open_field.replace("Field", "Fi\u{1b}[2Jeld"))
     write_file("stars", winter_stars.replace("Sirius", "Si\u{1b}[2Jrius"))
     for options in ["", "--each 10 ", "--each 10 --lowest 89 "] {
-      result = run_command("{greenwich} --date 2027-01-08 {options}field")
+      result = run_command("{greenwich} {tonight} {options}field")
       expect result.exit_code == 0 and not result.stdout.contains("\u{1b}")
     }
   })
-}
-
-const garden: [u8] = embed "../examples/garden.txt"
-const car_park: [u8] = embed "../examples/car-park.txt"
-
-// What's printed for these stars in London, where the spots are called garden and car-park.
-fn order_for(star_list: Str, options: Str) -> Text {
-  write_file("stars", star_list)
-  write_file("garden", garden)
-  write_file("car-park", car_park)
-  result = run_command("{london} --zone Europe/London {options}")
-  expect result.exit_code == 0 and result.stderr == ""
-  result.stdout
-}
-
-// Why these stars get no plan for the garden in London.
-fn refusal_of(star_list: Str) -> Text {
-  write_file("stars", star_list)
-  write_file("garden", garden)
-  refusal("{london} --zone Europe/London --date 2027-01-08 garden")
 }
 
 test "a position that could be misread is refused with its line" with scenarios {
@@ -530,7 +553,7 @@ test "a position that could be misread is refused with its line" with scenarios 
   )
 
   with_tool(() => {
-    expect refusal_of("name,ra,dec\n{rows}\n").starts_with("horizon: stars:{start}")
+    expect refusal_for_stars("name,ra,dec\n{rows}\n").starts_with("horizon: stars:{start}")
   })
 }
 
@@ -542,22 +565,15 @@ test "ditto marks are refused at the first of them, and swallow no star" with sc
     Sirius,",06:45:08.9,-16:42:58
     """
   with_tool(() => {
-    expect refusal_of(star_list).starts_with("horizon: stars:3: a quote isn't closed")
+    expect refusal_for_stars(star_list).starts_with("horizon: stars:3: a quote isn't closed")
   })
-}
-
-// The garden without its comment, and with one space lost from its bearings.
-fn slipped_garden() -> Text {
-  text = garden.utf8() else panic("the example is text")
-  text.lines()[1..].join("\n").replace("SE ", "SE")
 }
 
 test "a slip that passes for an overlap is pointed out, and the plan is kept" with scenarios {
   with_tool(() => {
-    write_file("stars", "name,ra,dec\nSirius,06:45:08.9,-16:42:58\n")
+    write_file("stars", just_sirius)
     write_file("garden.txt", slipped_garden())
-    tonight = "{london} --zone Europe/London --date 2027-01-08"
-    expect run_command("{tonight} --from 22:00 --until 23:00 --each 10 garden.txt")
+    expect run_command("{london} {tonight} --from 22:00 --until 23:00 --each 10 garden.txt")
       == CommandResult {
         stdout: """
           Night of 2027-01-08 at 51.48°N 0.10°W, with times in Europe/London
@@ -577,36 +593,35 @@ test "a slip that passes for an overlap is pointed out, and the plan is kept" wi
 test "an overlap is pointed out on a night with no dark, but not with a refusal" with scenarios {
   with_tool(() => {
     write_file("garden", slipped_garden())
-    result = run_command("{greenwich} --date 2027-06-21 --twilight astronomical field garden")
+    result = run_command("{greenwich} {light_night} field garden")
     expect result.exit_code == 0 and result.stderr.starts_with("horizon: garden:19: a turn takes")
 
-    tonight = "{greenwich} --date 2027-01-08"
-    expect refusal("{tonight} garden missing") == "horizon: missing: no such file or folder\n"
-    expect refusal("{tonight} --from 01:00 --until 23:00 garden").lines().size == 1
+    expect refusal_for_arguments("{greenwich} {tonight} garden missing")
+      == "horizon: missing: no such file or folder\n"
+    no_time = refusal_for_arguments("{greenwich} {tonight} --from 01:00 --until 23:00 garden")
+    expect no_time.lines().size == 1
   })
 }
 
 test "a slip in the bearings or the rows is never silent, if the first bearing is repeated"
     with scenarios {
   (is_in_bearings, copies) = (each(true, false), each(0, 2))
-  text = garden.utf8() else panic("the example is text")
   with_tool(() => {
-    tonight = "{london} --date 2027-01-08 garden"
-    write_file("garden", garden)
-    intended = run_command(tonight)
+    arguments = "{london} {tonight} garden"
+    intended = run_command(arguments)
     expect intended.exit_code == 0 and intended.stderr == ""
 
     for at in 4..76 {
       // Losing the first N leaves a good sketch that starts at NE, and repeats no bearing.
       if is_in_bearings and copies == 0 and at == 4 { continue }
 
-      lines = text.lines().map(line => {
+      lines = garden.lines().map(line => {
         is_slipped = if is_in_bearings { line.contains("NE") } else { line.has('|') }
         if is_slipped { line[..at] + line[at..=at].repeat(copies) + line[at + 1..] } else { line }
       })
 
       write_file("garden", lines.join("\n"))
-      result = run_command(tonight)
+      result = run_command(arguments)
       expect result == intended or result.stderr.starts_with("horizon: garden:")
     }
   })
@@ -627,9 +642,9 @@ test "a running order has each slot and move, and says why the other stars are l
     M15,21:29:58,+12:10:01
     Leo Triplet,11:18:56,+13:05:32
     """
-  options = "--date 2027-01-08 --from 20:00 --until 23:00 --each 15 garden car-park"
+  options = "{tonight} --from 20:00 --until 23:00 --each 15 garden car-park"
   with_tool(() => {
-    expect order_for(star_list, options) == """
+    expect output_for_stars(star_list, options) == """
       Night of 2027-01-08 at 51.48°N 0.10°W, with times in Europe/London
       Watching in the dark: 20:00-23:00
 
@@ -664,9 +679,9 @@ test "a star has its own minutes, and isn't left out for two that are lower in t
     Castor,07:34:36,+31:53:18,5
     M35,06:08:54,+24:20:00,5
     """
-  options = "--date 2027-01-08 --from 20:00 --until 20:49 --each 10 garden"
+  options = "{tonight} --from 20:00 --until 20:49 --each 10 garden"
   with_tool(() => {
-    expect order_for(star_list, options) == """
+    expect output_for_stars(star_list, options) == """
       Night of 2027-01-08 at 51.48°N 0.10°W, with times in Europe/London
       Watching in the dark: 20:00-20:49
 
@@ -692,9 +707,9 @@ test "a move takes the minutes that are asked for, and no section lists nothing"
     M15,21:29:58,+12:10:01,5
     Vega,18:36:56,+38:47:01,9
     """
-  options = "--date 2027-01-08 --from 20:00 --until 21:00 --each 20 --move 3 garden car-park"
+  options = "{tonight} --from 20:00 --until 21:00 --each 20 --move 3 garden car-park"
   with_tool(() => {
-    expect order_for(star_list, options) == """
+    expect output_for_stars(star_list, options) == """
       Night of 2027-01-08 at 51.48°N 0.10°W, with times in Europe/London
       Watching in the dark: 20:00-21:00
 
@@ -719,7 +734,7 @@ test "a slot is in real minutes when the clocks go back" with scenarios {
     """
   options = "--date 2027-10-30 --from 01:20 --until 02:00 --each 25 --lowest 30 car-park garden"
   with_tool(() => {
-    expect order_for(star_list, options) == """
+    expect output_for_stars(star_list, options) == """
       Night of 2027-10-30 at 51.48°N 0.10°W, with times in Europe/London
       Watching in the dark: 01:20 BST-02:00 GMT
 
@@ -755,9 +770,9 @@ test "an order for more than 12 possible stars says that it may not be the best"
     Canopus,06:23:57,-52:41:44,
     Almach,02:03:54,+42:19:47,
     """
-  options = "--date 2027-01-08 --from 20:00 --until 20:39 --each 10 --lowest 10 garden"
+  options = "{tonight} --from 20:00 --until 20:39 --each 10 --lowest 10 garden"
   with_tool(() => {
-    expect order_for(star_list, options) == """
+    expect output_for_stars(star_list, options) == """
       Night of 2027-01-08 at 51.48°N 0.10°W, with times in Europe/London
       Watching in the dark: 20:00-20:39
 
@@ -790,9 +805,9 @@ test "an order for more than 12 possible stars says that it may not be the best"
 test "the limit is 12 stars, and one that couldn't have a slot doesn't count" with scenarios {
   with_tool(() => {
     stars = List.filled_by(13, index => "Star {index},{index}h,80\n")
-    (header, options) = ("name,ra,dec\nCanopus,6.4h,-52.7\n", "--date 2027-01-08 --each 10 field")
-    expect order_for(header + stars[..12].join(""), options).ends_with("never in view\n")
-    expect order_for(header + stars.join(""), options)
+    (header, options) = ("name,ra,dec\nCanopus,6.4h,-52.7\n", "{tonight} --each 10 field")
+    expect output_for_stars(header + stars[..12].join(""), options).ends_with("never in view\n")
+    expect output_for_stars(header + stars.join(""), options)
       .ends_with("never in view\n\nThis may not be the best order.\n")
   })
 }
@@ -803,9 +818,9 @@ test "there's no running order if no star can have a slot" with scenarios {
     Canopus,06:23:57,-52:41:44
     Vega,18:36:56,+38:47:01
     """
-  options = "--date 2027-01-08 --from 20:00 --until 23:00 --each 10 --lowest 0 garden"
+  options = "{tonight} --from 20:00 --until 23:00 --each 10 --lowest 0 garden"
   with_tool(() => {
-    expect order_for(star_list, options) == """
+    expect output_for_stars(star_list, options) == """
       Night of 2027-01-08 at 51.48°N 0.10°W, with times in Europe/London
       Watching in the dark: 20:00-23:00
 
@@ -827,9 +842,9 @@ test "the other stars are arranged around one that has a set time" with scenario
     Polaris,02:31:49.1,+89:15:51,
     Canopus,06:23:57.1,-52:41:44,
     """
-  options = "--date 2027-01-08 --from 20:00 --until 21:00 --each 10 garden car-park"
+  options = "{tonight} --from 20:00 --until 21:00 --each 10 garden car-park"
   with_tool(() => {
-    expect order_for(star_list, options) == """
+    expect output_for_stars(star_list, options) == """
       Night of 2027-01-08 at 51.48°N 0.10°W, with times in Europe/London
       Watching in the dark: 20:00-21:00
 
@@ -858,9 +873,9 @@ test "a set time can be after midnight, with its own minutes and at any spot" wi
     Algieba,10:19:58,+19:50:29,,
     Mizar,13:23:56,+54:55:31,20,
     """
-  options = "--date 2027-01-08 --from 23:20 --until 01:00 --each 10 garden car-park"
+  options = "{tonight} --from 23:20 --until 01:00 --each 10 garden car-park"
   with_tool(() => {
-    expect order_for(star_list, options) == """
+    expect output_for_stars(star_list, options) == """
       Night of 2027-01-08 at 51.48°N 0.10°W, with times in Europe/London
       Watching in the dark: 23:20-01:00
 
@@ -885,9 +900,9 @@ test "an invisible space beside a heading loses no set time or minutes" with sce
     Orion Nebula,05h35m17s,-05d23m28s,30,21:30
     Polaris,02 31 49.1,+89 15 51,,
     """
-  options = "--date 2027-01-08 --from 21:00 --until 22:30 --each 10 garden"
+  options = "{tonight} --from 21:00 --until 22:30 --each 10 garden"
   with_tool(() => {
-    expect order_for(star_list, options) == """
+    expect output_for_stars(star_list, options) == """
       Night of 2027-01-08 at 51.48°N 0.10°W, with times in Europe/London
       Watching in the dark: 21:00-22:30
 
@@ -918,9 +933,9 @@ test "set times are kept in a long list" with scenarios {
     Polaris,02:31:49.1,+89:15:51,
     Crab,05:34:32,+22:00:52,
     """
-  options = "--date 2027-01-08 --from 21:00 --until 22:09 --each 15 --move 5 garden car-park"
+  options = "{tonight} --from 21:00 --until 22:09 --each 15 --move 5 garden car-park"
   with_tool(() => {
-    expect order_for(star_list, options) == """
+    expect output_for_stars(star_list, options) == """
       Night of 2027-01-08 at 51.48°N 0.10°W, with times in Europe/London
       Watching in the dark: 21:00-22:09
 
@@ -959,9 +974,9 @@ test "a star is left out if it doesn't fit in the minutes before a set time" wit
     Castor,07:34:36,+31:53:18,
     M35,06:08:54,+24:20:00,
     """
-  options = "--date 2027-01-08 --from 21:00 --until 21:39 --each 10 garden"
+  options = "{tonight} --from 21:00 --until 21:39 --each 10 garden"
   with_tool(() => {
-    expect order_for(star_list, options) == """
+    expect output_for_stars(star_list, options) == """
       Night of 2027-01-08 at 51.48°N 0.10°W, with times in Europe/London
       Watching in the dark: 21:00-21:39
 
@@ -988,7 +1003,7 @@ test "a set time that's shown twice means the first" with scenarios {
     """
   options = "--date 2027-10-30 --from 01:40 --until 02:30 --each 10 garden"
   with_tool(() => {
-    expect order_for(star_list, options) == """
+    expect output_for_stars(star_list, options) == """
       Night of 2027-10-30 at 51.48°N 0.10°W, with times in Europe/London
       Watching in the dark: 01:40 BST-02:30 GMT
 
@@ -1007,7 +1022,7 @@ test "a set time doesn't put a star ahead of one that's higher in the list" with
   star_list = "name,ra,dec,at\nCastor,07:34:36,+31:53:18,{higher_at}\n"
     + "M35,06:08:54,+24:20:00,{lower_at}\n"
   with_tool(() => {
-    output = order_for(star_list, "--date 2027-01-08 --from 21:00 --until 21:18 --each 10 field")
+    output = output_for_stars(star_list, "{tonight} --from 21:00 --until 21:18 --each 10 field")
     expect output.contains("21:00-21:09  Castor") and output.ends_with("M35   no room\n")
   })
 }
@@ -1023,9 +1038,9 @@ test "a set time that's too low or outside the hours isn't blamed on a clash" wi
     Capella,05:16:41.4,+45:59:53,22:50
     Canopus,06:23:57.1,-52:41:44,9:30
     """
-  options = "--date 2027-01-08 --from 20:00 --until 23:00 --each 10 garden car-park"
+  options = "{tonight} --from 20:00 --until 23:00 --each 10 garden car-park"
   with_tool(() => {
-    expect order_for(star_list, options) == """
+    expect output_for_stars(star_list, options) == """
       Night of 2027-01-08 at 51.48°N 0.10°W, with times in Europe/London
       Watching in the dark: 20:00-23:00
 
@@ -1054,9 +1069,9 @@ test "a set slot that's hidden or unwatched, even in part, isn't blamed on a cla
     Orion Nebula,05:35:17,-05:23:28,
     Polaris,02:31:49.1,+89:15:51,22:52
     """
-  options = "--date 2027-01-08 --from 19:00 --until 23:00 --each 10 garden"
+  options = "{tonight} --from 19:00 --until 23:00 --each 10 garden"
   with_tool(() => {
-    expect order_for(star_list, options) == """
+    expect output_for_stars(star_list, options) == """
       Night of 2027-01-08 at 51.48°N 0.10°W, with times in Europe/London
       Watching in the dark: 19:00-23:00
 
@@ -1088,7 +1103,7 @@ test "a star that can't be seen throughout its set slot is left out, and isn't m
 
   with_tool(() => {
     star_list = "name,ra,dec,at\nSirius,06:45:08.9,-16:42:58,{at}\n"
-    expect order_for(star_list, "--date 2027-01-08 --until 02:00 --each 10 yard")
+    expect output_for_stars(star_list, "{tonight} --until 02:00 --each 10 yard")
       .ends_with("17:33-02:00\n\nLEFT OUT\nStar    Why\nSirius  {reason}\n")
   })
 }
@@ -1096,7 +1111,7 @@ test "a star that can't be seen throughout its set slot is left out, and isn't m
 test "a set time means its first showing, even if only the second is watched" with scenarios {
   with_tool(() => {
     star_list = "name,ra,dec,at\nCastor,07:34:36,+31:53:18,01:30\n"
-    expect order_for(star_list, "--date 2027-10-30 --from 01:45 --each 10 field")
+    expect output_for_stars(star_list, "--date 2027-10-30 --from 01:45 --each 10 field")
       .ends_with("Castor  its time is outside the hours\n")
   })
 }
@@ -1108,7 +1123,7 @@ test "in a long list, the evening is rearranged around a set time that's low in 
     + List.filled_by(12, index => "Star {index},{index}h,80,\n").join("")
     + "Last,0h,80,21:30"
   with_tool(() => {
-    output = order_for(star_list, "--date 2027-01-08 --from 21:00 --each 10 field")
+    output = output_for_stars(star_list, "{tonight} --from 21:00 --each 10 field")
     expect ["21:00-21:09  First", "21:30-21:39  Last", "22:00-22:09  Second"].all(
       row => output.contains(row)
     )
@@ -1118,10 +1133,10 @@ test "in a long list, the evening is rearranged around a set time that's low in 
 
 test "a column of blank times changes nothing, in a short list or a long one" with scenarios {
   rows = List.filled_by(each(8, 40), index => "Star {index},{index * 7 % 24}h,{index * 13 % 70}")
-  options = "--date 2027-01-08 --from 20:00 --until 23:00 --each 10 garden car-park"
+  options = "{tonight} --from 20:00 --until 23:00 --each 10 garden car-park"
   with_tool(() => {
-    expect order_for("name,ra,dec,at\n" + rows.join(",\n") + ",", options)
-      == order_for("name,ra,dec\n" + rows.join("\n"), options)
+    expect output_for_stars("name,ra,dec,at\n" + rows.join(",\n") + ",", options)
+      == output_for_stars("name,ra,dec\n" + rows.join("\n"), options)
   })
 }
 
@@ -1129,10 +1144,10 @@ test "a star that can't keep its set time doesn't count toward the limit" with s
   with_tool(() => {
     twelve =
       "name,ra,dec,at\n" + List.filled_by(12, index => "Star {index},{index}h,80,\n").join("")
-    options = "--date 2027-01-08 --each 10 field"
-    expect order_for(twelve + "Last,0h,80,15:00", options)
+    options = "{tonight} --each 10 field"
+    expect output_for_stars(twelve + "Last,0h,80,15:00", options)
       .ends_with("Last  its time is outside the hours\n")
-    output = order_for(twelve + "Last,0h,80,22:00", options)
+    output = output_for_stars(twelve + "Last,0h,80,22:00", options)
     expect output.contains("22:00-22:09  Last") and output.ends_with("the best order.\n")
   })
 }
@@ -1142,11 +1157,11 @@ test "bad minutes are refused with their line, but ignored without --each" with 
     header = "name,ra,dec,minutes\n"
     star_list = header + "Sirius,06:45:09,-16:42:58,20\nPleiades,03:47:24,+24:07:00,0\n"
     without = "name,ra,dec\nSirius,06:45:09,-16:42:58\nPleiades,03:47:24,+24:07:00\n"
-    tonight = "--date 2027-01-08 garden"
-    expect order_for(without, tonight) == order_for(star_list, tonight)
+    options = "{tonight} garden"
+    expect output_for_stars(without, options) == output_for_stars(star_list, options)
 
-    for night in ["--date 2027-01-08", "--date 2027-06-21 --twilight astronomical"] {
-      expect refusal("{london} {night} --each 10 garden")
+    for night in [tonight, light_night] {
+      expect refusal_for_arguments("{london} {night} --each 10 garden")
         == "horizon: stars:3: '0' isn't a whole number of minutes from 1 to 240\n"
     }
   })
@@ -1155,9 +1170,9 @@ test "bad minutes are refused with their line, but ignored without --each" with 
 test "a bad time is refused with its line, even with no dark, but ignored without --each"
     with scenarios {
   with_tool(() => {
-    tonight = "--date 2027-01-08 --from 21:00 --until 22:00 garden"
-    expect order_for("name,ra,dec,at\nSirius,06:45:08.9,-16:42:58,9pm\n", tonight)
-      == order_for("name,ra,dec\nSirius,06:45:08.9,-16:42:58\n", tonight)
+    options = "{tonight} --from 21:00 --until 22:00 garden"
+    expect output_for_stars("name,ra,dec,at\nSirius,06:45:08.9,-16:42:58,9pm\n", options)
+      == output_for_stars(just_sirius, options)
 
     write_file(
       "stars",
@@ -1169,8 +1184,8 @@ test "a bad time is refused with its line, even with no dark, but ignored withou
         """,
     )
 
-    for night in ["--date 2027-01-08", "--date 2027-06-21 --twilight astronomical"] {
-      expect refusal("{london} --zone Europe/London {night} --each 10 garden")
+    for night in [tonight, light_night] {
+      expect refusal_for_arguments("{london} {night} --each 10 garden")
         == "horizon: stars:4: '9pm' isn't a time on the 24-hour clock, such as 21:30\n"
     }
   })
@@ -1179,10 +1194,10 @@ test "a bad time is refused with its line, even with no dark, but ignored withou
 test "a time that the clocks skip is refused with its line, even with no dark" with scenarios {
   with_tool(() => {
     star_list = "name,ra,dec,at\nCastor,07:34:36,+31:53:18,\nMizar,13:23:56,+54:55:31,01:30\n"
-    expect order_for(star_list, "--date 2027-03-27 garden").contains("CLEAR VIEWING PERIODS")
+    expect output_for_stars(star_list, "--date 2027-03-27 garden").contains("CLEAR VIEWING PERIODS")
 
-    for place in [london, "--stars stars --lat 89 --lon 0"] {
-      expect refusal("{place} --zone Europe/London --date 2027-03-27 --each 10 garden")
+    for place in [london, "--stars stars --lat 89 --lon 0 --zone Europe/London"] {
+      expect refusal_for_arguments("{place} --date 2027-03-27 --each 10 garden")
         == "horizon: stars:3: the clocks never show 01:30 that night\n"
     }
   })
@@ -1190,29 +1205,31 @@ test "a time that the clocks skip is refused with its line, even with no dark" w
 
 test "the options for a running order are refused by name if they're bad or alone" with scenarios {
   with_tool(() => {
-    tonight = "{greenwich} --date 2027-01-08 yard field"
-    expect refusal("{tonight} --move 5").contains("--move needs --each")
-    expect refusal("{tonight} --move 10").contains("--move needs --each")
-    expect refusal("{tonight} --lowest 10").contains("--lowest needs --each")
+    arguments = "{greenwich} {tonight} yard field"
+    expect refusal_for_arguments("{arguments} --move 5").contains("--move needs --each")
+    expect refusal_for_arguments("{arguments} --move 10").contains("--move needs --each")
+    expect refusal_for_arguments("{arguments} --lowest 10").contains("--lowest needs --each")
     for minutes in ["0", "241", "-1", "7.5", "10m"] {
-      expect refusal("{tonight} --each {minutes}").starts_with("horizon: --each")
-      expect refusal("{tonight} --each 10 --move {minutes}").starts_with("horizon: --move")
+      expect refusal_for_arguments("{arguments} --each {minutes}").starts_with("horizon: --each")
+      expect refusal_for_arguments("{arguments} --each 10 --move {minutes}")
+        .starts_with("horizon: --move")
     }
 
     for degrees in ["-1", "90", "7.5"] {
-      expect refusal("{tonight} --each 10 --lowest {degrees}").starts_with("horizon: --lowest")
+      expect refusal_for_arguments("{arguments} --each 10 --lowest {degrees}")
+        .starts_with("horizon: --lowest")
     }
 
     for ends in ["--each 1 --move 240 --lowest 0", "--each 240 --move 1 --lowest 89"] {
-      expect run_command("{tonight} {ends}").exit_code == 0
+      expect run_command("{arguments} {ends}").exit_code == 0
     }
   })
 }
 
 test "a night with no dark gets the same answer with --each" with scenarios {
   with_tool(() => {
-    midsummer = "{greenwich} --date 2027-06-21 --twilight astronomical field"
-    expect run_command("{midsummer} --each 10") == run_command(midsummer)
+    arguments = "{greenwich} {light_night} field"
+    expect run_command("{arguments} --each 10") == run_command(arguments)
   })
 }
 
