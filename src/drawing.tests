@@ -1,6 +1,7 @@
 // A plain model of a sketch, from README.md, which calls none of the program's code. It writes the
 // text of a file, and says what that text means. Angles are in degrees.
 import random { Rng }
+import ./chance { between }
 
 pub table Ink | glyphs: Str {
   open        | "    ."
@@ -20,8 +21,6 @@ pub data Drawing {
   glare: Int?,
   drawn: List<List<Ink>>,  // from the bottom row up
 }
-
-pub fn between(edit rng: Rng, low: Int, high: Int) -> Int { low + rng.below(high - low + 1) }
 
 pub fn Drawing.random(edit rng: Rng) -> Drawing {
   count = between(edit rng, 8, 72)

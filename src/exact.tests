@@ -1,5 +1,5 @@
 import random
-import ./drawing { between }
+import ./chance { between }
 import ./puzzle { Puzzle, sketched }
 
 fn best(move: Int, stars: [Str]) -> Text {

@@ -2,7 +2,7 @@
 // makes up a short night, and says minute by minute where each star can be used.
 import random { Rng }
 import ./agenda { Agenda, Slot, Stop }
-import ./drawing { between }
+import ./chance { between }
 import ./target { Target }
 import ./viewing { Period }
 

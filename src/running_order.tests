@@ -1,5 +1,5 @@
 import random
-import ./drawing { between }
+import ./chance { between }
 import ./puzzle { Puzzle, sketched }
 
 fn stars_in(slots: [Slot]) -> List<Size> { slots.map(slot => slot.stop.star).sorted() }

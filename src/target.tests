@@ -10,6 +10,11 @@ fn well() -> Sketch {
   sketch.parse("30 |        |\n 0 |########|\n    N E S W", "well")
 }
 
+// A roof from 30° up to the zenith, all the way around.
+fn porch() -> Sketch {
+  sketch.parse("30 |########|\n 0 |        |\n    N E S W", "porch")
+}
+
 fn south(altitudes: List<Int?>) -> List<Direction?> {
   altitudes.map(seen => seen.map(altitude => Direction { bearing: 180 * degree, altitude }))
 }
@@ -80,14 +85,12 @@ test "after those, a star gets the first reason that applies to its slot at its 
 }
 
 test "a set slot is hidden if two spots each show only a part of it" {
-  porch = sketch.parse("30 |########|\n 0 |        |\n    N E S W", "porch")
   track = south([20 * degree, 40 * degree, 40 * degree])
-  expect of(track, [porch, well()], 2, each(10, 25), 0).if_left_out == :hidden_at_time
+  expect of(track, [porch(), well()], 2, each(10, 25), 0).if_left_out == :hidden_at_time
 }
 
 test "a star that's only high while it's hidden is too low" {
-  porch = sketch.parse("30 |########|\n 0 |        |\n    N E S W", "porch")
-  expect of(south([5 * degree, 40 * degree]), [porch], 1, 10).if_left_out == :too_low
+  expect of(south([5 * degree, 40 * degree]), [porch()], 1, 10).if_left_out == :too_low
 }
 
 test "the earliest and latest starts are those that a search of each minute finds" (

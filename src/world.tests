@@ -7,7 +7,8 @@ import tzdata
 import zone { Zone }
 import ./agenda { Slot, Stop }
 import ./almanac { Observer, star_slack, sun_slack }
-import ./drawing { Drawing, Ink, between, degrees_apart }
+import ./chance { between }
+import ./drawing { Drawing, Ink, degrees_apart }
 import ./puzzle { Puzzle, Wish }
 import ./viewing { Period }
 
