@@ -20,6 +20,16 @@ pub const yard = "spot: Yard\n60 |%%%%%%%%|\n30 |        |\n 0 |    #   |\n    N
 // A wall up to 30° all the way around. It has no name but its file's.
 const well = "30 |        |\n 0 |########|\n    N E S W"
 
+// A low wall across the north, and a hedge in the southeast.
+pub const paddock = """
+  spot: Paddock
+  60 |                        |
+  30 |                        |
+   0 |###       %%%%%       ##|
+     +------------------------+
+      N     E     S     W     N
+  """
+
 pub const garden: Str = embed "../examples/garden.txt"
 const car_park: Str = embed "../examples/car-park.txt"
 
@@ -43,6 +53,7 @@ pub fn with_tool(scene: fn()) {
     ("field", open_field),
     ("yard", yard),
     ("well", well),
+    ("paddock", paddock),
     ("garden", garden),
     ("car-park", car_park),
     ("stars", winter_stars),

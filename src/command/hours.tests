@@ -1,6 +1,8 @@
 // Which minutes are watched, and how their times are printed.
 import server/scenarios { CommandResult, run_command, write_file }
-import ../main { greenwich, light_night, refusal_for_arguments, tonight, with_tool }
+import ../main {
+  greenwich, just_vega, light_night, output_for_stars, refusal_for_arguments, tonight, with_tool,
+}
 
 test "the club's hours narrow the night, but never reach into daylight" with scenarios {
   (options, hours) = each(
@@ -56,6 +58,15 @@ test "a night that never gets dark says so" with scenarios {
         + "The sky isn't dark enough at any of the hours asked for, "
         + "in a night that runs from 13:00 to 12:59.\n",
     }
+  })
+}
+
+test "a night that never gets dark says so, west of Greenwich too" with scenarios {
+  with_tool(() => {
+    expect output_for_stars(just_vega, "{light_night} paddock")
+      == "Night of 2027-06-21 at 51.48°N 0.10°W, with times in Europe/London\n"
+        + "The sky isn't dark enough at any of the hours asked for, "
+        + "in a night that runs from 13:00 to 12:59.\n"
   })
 }
 

@@ -127,6 +127,29 @@ test "a slot is in real minutes when the clocks go back" with scenarios {
   })
 }
 
+test "a spreadsheet's list can have its columns in any order, and mix notations" with scenarios {
+  star_list = "\u{feff}Dec,Mag,RA,Name\r\n"
+    + "-16.7161,-1.5,6.7525h,\"Sirius, the Dog Star\"\r\n"
+    + "−0° 18′,2.2,83d,Mintaka\r\n"
+    + "46,0.1,79°10′30\u{2033},Capella\r\n"
+    + "\"5°13'30\"\"\",0.4,7h 39.3m,Procyon\r\n"
+  options = "{tonight} --from 20:00 --until 21:30 --each 15 garden"
+  with_tool(() => {
+    expect output_for_stars(star_list, options) == """
+      Night of 2027-01-08 at 51.48°N 0.10°W, with times in Europe/London
+      Watching in the dark: 20:00-21:30
+
+      RUNNING ORDER
+      When         Star                  Spot    Look  Height
+      20:00-20:14  Mintaka               Garden  SE       30°
+      20:15-20:29  Capella               Garden  E        71°
+      20:30-20:44  Sirius, the Dog Star  Garden  SE       11°
+      20:45-20:59  Procyon               Garden  ESE      25°
+
+      """
+  })
+}
+
 test "there's no running order if no star can have a slot" with scenarios {
   star_list = """
     name,ra,dec

@@ -2,7 +2,7 @@
 import server/scenarios { run_command, write_file }
 import ../main {
   greenwich, just_capella, just_sirius, just_vega, light_night, london, open_field,
-  output_for_stars, refusal_for_arguments, refusal_for_option, refusal_for_stars, tonight,
+  output_for_stars, paddock, refusal_for_arguments, refusal_for_option, refusal_for_stars, tonight,
   with_tool, yard,
 }
 
@@ -40,6 +40,14 @@ test "a date is accepted from 1800 to 2200, and any other is refused with those 
       expect refusal_for_option("--date", date)
         .contains("--date: has to be in the years 1800 to 2200")
     }
+  })
+}
+
+test "hours that end before they start are refused, with the night's own" with scenarios {
+  with_tool(() => {
+    write_file("stars", just_vega)
+    expect refusal_for_arguments("{london} {tonight} --from 01:00 --until 23:00 paddock")
+      == "horizon: --from and --until leave no time, in a night that runs from 12:00 to 11:59\n"
   })
 }
 
@@ -136,6 +144,15 @@ test "two names that are printed alike are the same name" with scenarios {
     // Bayer's small letters and capitals are different stars.
     write_file("stars", "name,ra,dec\ne Car,1h,1\nE Car,2h,2")
     expect run_command("{greenwich} {tonight} yard").exit_code == 0
+  })
+}
+
+test "a row that's a column short is refused with its line" with scenarios {
+  with_tool(() => {
+    write_file("stars", just_vega)
+    write_file("paddock", paddock.replace("30 | ", "30 |"))
+    expect refusal_for_arguments("{london} {tonight} paddock")
+      == "horizon: paddock:3: this row's bars don't line up with those on line 2\n"
   })
 }
 

@@ -1,5 +1,5 @@
 // Running orders with set times: keeping them, the reasons when they can't be kept, and long lists.
-import server/scenarios
+import server/scenarios { CommandResult, run_command, write_file }
 import ../main { output_for_stars, tonight, with_tool }
 
 test "the other stars are arranged around one that has a set time" with scenarios {
@@ -243,6 +243,55 @@ test "a star that can't be seen throughout its set slot is left out, and isn't m
   })
 }
 
+test "a set slot can end on a polar night's last minute, hidden or not, but no later"
+    with scenarios {
+  with_tool(() => {
+    write_file(
+      "stars",
+      """
+        name,ra,dec,at
+        Albireo,19:30:43,+27:57:35,11:50
+        Rasalhague,17:34:56,+12:33:36,11:50
+        Vega,18:36:56,+38:47:01,11:51
+        Capella,05:16:41,+45:59:53,11:50
+        Mirfak,03:24:19,+49:51:40,12:00
+        """,
+    )
+
+    write_file(
+      "hut",
+      """
+        spot: Hut
+        60 |                        |
+        30 |            ######      |
+         0 |            ######      |
+           +------------------------+
+            N     E     S     W     N
+        """,
+    )
+
+    arguments = "--stars stars --lat 85 --lon 0 --date 2027-12-21 --each 10 hut"
+    expect run_command(arguments) == CommandResult {
+      stdout: """
+        Night of 2027-12-21 at 85.00°N 0.00°E, with times in UTC
+        Watching in the dark: 12:00-11:59
+
+        RUNNING ORDER
+        When         Star     Spot  Look  Height
+        12:00-12:09  Mirfak   Hut   NE       46°
+        11:50-11:59  Albireo  Hut   SSE      33°
+
+        LEFT OUT
+        Star        Why
+        Rasalhague  hidden at its time
+        Vega        its time is outside the hours
+        Capella     no room
+
+        """,
+    }
+  })
+}
+
 test "set times are kept in a long list" with scenarios {
   star_list = """
     name,ra,dec,at
@@ -306,6 +355,62 @@ test "in a long list, the evening is rearranged around a set time that's low in 
       row => output.contains(row)
     )
     expect not output.contains("LEFT OUT")
+  })
+}
+
+test "a long list with set times leaves out no star that could be put in" with scenarios {
+  star_list = """
+    name,ra,dec,minutes,at
+    Orion Nebula,05:35:16,-05:23:28,20,
+    Algieba,10:19:58,+19:50:29,,
+    Cor Caroli,12:56:02,+38:19:06,,
+    Beehive,08:40:24,+19:59:00,20,
+    M35,06:08:54,+24:20:00,,
+    M81,09:55:33,+69:03:55,20,
+    M41,06:46:00,-20:46:00,,
+    M79,05:24:11,-24:31:27,5,
+    Rigel,05:14:32,-08:12:06,,
+    Crab,05:34:32,+22:00:52,30,20:50
+    M37,05:52:18,+32:33:02,20,
+    Betelgeuse,05:55:10,+07:24:25,,
+    M15,21:29:58,+12:10:01,,
+    M33,01:33:51,+30:39:37,30,20:20
+    Deneb,20:41:26,+45:16:49,,21:30
+    Pleiades,03:47:24,+24:07:00,20,
+    """
+  options = "{tonight} --from 20:00 --until 02:00 --each 5 garden car-park"
+  with_tool(() => {
+    expect output_for_stars(star_list, options) == """
+      Night of 2027-01-08 at 51.48°N 0.10°W, with times in Europe/London
+      Watching in the dark: 20:00-02:00
+
+      RUNNING ORDER
+      When         Star          Spot      Look  Height
+      20:00-20:19  Orion Nebula  Garden    SE       25°
+      20:20-20:39  Beehive       Garden    E        23°
+      20:40-20:44  Algieba       Garden    ENE      11°
+      20:45-20:49  M35           Garden    SE       53°
+      20:50-21:19  Crab          Garden    SE       55°
+      21:20-21:29  (move)        Car park
+      21:30-21:34  Deneb         Car park  NW       20°
+      21:35-21:44  (move)        Garden
+      21:45-21:49  M41           Garden    SSE      14°
+      21:50-21:54  M79           Garden    S        14°
+      21:55-21:59  Rigel         Garden    S        30°
+      22:00-22:04  Betelgeuse    Garden    SSE      45°
+      22:05-22:24  M37           Garden    SSE      70°
+      22:25-22:44  M81           Garden    NE       56°
+      22:45-22:49  Cor Caroli    Garden    NE       21°
+      00:36-00:55  Pleiades      Garden    W        37°
+
+      LEFT OUT
+      Star  Why
+      M15   no room
+      M33   no room
+
+      This may not be the best order.
+
+      """
   })
 }
 

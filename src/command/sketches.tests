@@ -156,6 +156,57 @@ test "a wall may go up into the row at 90" with scenarios {
   })
 }
 
+test "a panorama can start in the south, and its overlap is drawn once" with scenarios {
+  with_tool(() => {
+    write_file("stars", "name,ra,dec\nSirius,06:45:09,-16:42:58\nPleiades,03:47:24,+24:07:00\n")
+    write_file(
+      "roof.txt",
+      """
+        spot: Roof
+        60 |   %%%                     %|
+        30 |                            |
+         0 |##         /##\\       ####  |
+           +----------------------------+
+            S     W     N     E     S
+        """,
+    )
+
+    arguments = "{london} {tonight} --twilight civil --until 03:00 roof.txt"
+    expect run_command(arguments) == CommandResult {
+      stdout: """
+        Night of 2027-01-08 at 51.48°N 0.10°W, with times in Europe/London
+        Watching in the dark: 16:50-03:00
+
+        CLEAR VIEWING PERIODS
+        Star      Spot  When         Length  Highest  Ended by
+        Sirius    Roof  19:04-21:01   1h58m      14°  wall
+        Sirius    Roof  01:03-03:00   1h58m      19°  end of night
+        Pleiades  Roof  16:50-03:00  10h11m      63°  end of night
+
+        RECOMMENDED SPOTS
+        Star      Spot  In view  Longest period
+        Sirius    Roof    3h56m  19:04-21:01
+        Pleiades  Roof   10h11m  16:50-03:00
+
+        TRACKS
+        Capitals are in clear view, small letters are hidden, and : is a lamp's glare.
+
+        Roof
+        60 |PPP%%%                PP|
+        30 |  PPPPP            PPPP |
+         0 |ssSS  PP   /##\\     SSss|
+           +------------------------+
+            S     W     N     E     S
+            S  Sirius    ESE at 19:04 to SW at 03:00
+            P  Pleiades  E at 16:50 to WNW at 03:00
+
+        """,
+      stderr: "horizon: roof.txt:6: a turn takes 24 of the 28 columns, "
+        + "and the rest are an overlap\n",
+    }
+  })
+}
+
 test "a slip that passes for an overlap is pointed out, and the plan is kept" with scenarios {
   with_tool(() => {
     write_file("stars", just_sirius)
