@@ -1,7 +1,6 @@
 // What a running order is made from, and the times that follow from a sequence of stars and spots.
-import ./stars { Minutes }
+import ./period { Minutes, Period }
 import ./target { Target }
-import ./viewing { Period }
 
 // There's a target for each star, in order of preference. `move` is how long changing spots takes.
 pub data Agenda { targets: List<Target>, spot_count: Size, move: Minutes }

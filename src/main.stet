@@ -7,11 +7,12 @@ import tzdata
 import unicode
 import ./mistake { Mistake }
 import ./night { Evening, Twilight }
+import ./period { Minutes }
 import ./report { Outing }
 import ./running_order { Rules }
 import ./sketch { Sketch }
 import ./sky { Latitude, Longitude, Place }
-import ./stars { Minutes }
+import ./stars
 import ./target { Lowest }
 
 // Finds when each star is in clear view from each spot, given a sketch of the spot's horizon.

@@ -3,8 +3,8 @@
 import random { Rng }
 import ./agenda { Agenda, Slot, Stop }
 import ./chance { between }
+import ./period { Period, runs }
 import ./target { Target }
-import ./viewing { Period }
 
 // `is_usable` is by spot, and then by minute. `at` is a set time.
 pub data Wish { minutes: Int, is_usable: List<List<Bool>>, at: Int? = none }
@@ -60,7 +60,7 @@ pub fn Puzzle.agenda(self) -> Agenda {
           and (if wish.at is some(at) { at <= minute < at + wish.minutes } else { true })
       })
 
-      viewing.runs(is_allowed).filter(period => period.minutes() >= wish.minutes)
+      runs(is_allowed).filter(period => period.minutes() >= wish.minutes)
     }),
     if_left_out: :no_room,
     has_set_time: wish.at is not none,

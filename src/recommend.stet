@@ -1,7 +1,8 @@
 // Chooses the spot to watch a star from.
 import ./night { Track }
+import ./period { Period }
 import ./sketch { Sketch }
-import ./viewing { Period, clear_minutes, clear_periods }
+import ./viewing { clear_minutes, clear_periods }
 
 // Where to go for a star. `spot` is a position in the list of spots.
 pub data Choice { spot: Size, minutes: Int, longest: Period }

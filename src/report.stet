@@ -7,12 +7,13 @@ import ./agenda { Slot }
 import ./angles { Direction, degree, nearest_compass_point }
 import ./mask { Mask, Obstacle }
 import ./night { Night, Track }
+import ./period { Period, runs }
 import ./picture { Album }
 import ./recommend
 import ./running_order { LeftOut, Rules }
 import ./sketch { Sketch }
 import ./stars { Star }
-import ./viewing { Period }
+import ./viewing
 
 pub data Outing {
   date: time.Date,
@@ -24,7 +25,7 @@ pub data Outing {
 }
 
 pub fn write(outing: Outing) -> Text {
-  watched = viewing.runs(outing.night.is_watched)
+  watched = runs(outing.night.is_watched)
   heading = "Night of {outing.date} at {describe_place(outing)}, "
     + "with times in {outing.clocks.name() else "UTC"}\n"
   if watched.is_empty() {
@@ -167,7 +168,7 @@ fn panoramas(outing: Outing, spot: Sketch) -> List<Text> {
 
 // Says where a drawn track starts and ends, which shows the way that the star moves along it.
 fn course(outing: Outing, track: Track) -> Text {
-  viewing.runs(track.map(is_up))
+  runs(track.map(is_up))
     .map(up => "{waypoint(outing, track, up.first)} to {waypoint(outing, track, up.last)}")
     .join(", then ")
 }

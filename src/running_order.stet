@@ -3,8 +3,9 @@ import ./agenda { Agenda, Slot, leaves_time }
 import ./exact
 import ./long_list
 import ./night { Night }
+import ./period { Minutes }
 import ./sketch { Sketch }
-import ./stars { Minutes, Star }
+import ./stars { Star }
 import ./target { Lowest, Reason, fits_alone, is_usable }
 
 // The order is the very best if at most this many stars could have a slot on their own.

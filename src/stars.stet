@@ -5,10 +5,8 @@ import time
 import unicode
 import ./mistake { Mistake }
 import ./night { Dial }
+import ./period { Minutes }
 import ./sky { Equatorial }
-
-// How long a slot or a move takes.
-pub type Minutes = Int where 1 <= it <= 240, "has to be from 1 to 240"
 
 // `position` is for J2000. `minutes` is the length of its slot, if it has one of its own, and `at`
 // is the minute of the night when that has to start, if it has a set time.

@@ -1,9 +1,9 @@
 // Finds when and where one star could have a slot in a running order.
 import ./angles { Direction, degree }
 import ./mask { Mask }
+import ./period { Minutes, Period, runs }
 import ./sketch { Sketch }
-import ./stars { Minutes }
-import ./viewing { Period, clear_periods, runs }
+import ./viewing { clear_periods }
 
 // The least height for a slot, in degrees.
 pub type Lowest = Int where 0 <= it <= 89, "has to be from 0 to 89"

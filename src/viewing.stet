@@ -1,15 +1,7 @@
 // Finds when a star is in clear view from a spot.
 import ./angles { Direction }
 import ./mask { Mask }
-
-// The first and last clear minutes of an unbroken run, counted from the start of the night.
-pub data Period { first: Size, last: Size } where first <= last
-
-pub fn Period.minutes(self) -> Int { @last - @first + 1 }
-
-spec fn is_listed(periods: [Period], minute: Int) -> Bool {
-  any period in periods { period.first <= minute <= period.last }
-}
+import ./period { Period, is_listed, runs, total_minutes }
 
 // Whether the minute is watched, and the mask's cell in the star's direction is the one described.
 spec fn is_in_cell(mask: Mask, seen: Direction?, row: Int, column: Int) -> Bool {
@@ -21,10 +13,6 @@ spec fn is_in_cell(mask: Mask, seen: Direction?, row: Int, column: Int) -> Bool 
 // How many of the watched minutes the star spends in open sky.
 pub spec fn clear_minutes(mask: Mask, track: [Direction?]) -> Int {
   track.count(seen => seen is some(direction) and mask.view(direction) == :clear)
-}
-
-pub spec fn total_minutes(periods: [Period]) -> Int {
-  periods.sum(period => period.last - period.first + 1)
 }
 
 pub fn clear_periods(mask: Mask, track: [Direction?]) -> List<Period> {
@@ -52,28 +40,4 @@ pub fn clear_periods(mask: Mask, track: [Direction?]) -> List<Period> {
   claim total_minutes(result) == clear_minutes(mask, track)
 
   runs(track.map(seen => seen is some(direction) and mask.view(direction) == :clear))
-}
-
-// Gathers the true minutes into periods.
-pub fn runs(is_clear: [Bool]) -> List<Period> {
-  claim every period in result { period.last < is_clear.size }
-  claim every minute in 0..is_clear.size { is_listed(result, minute) == is_clear[minute] }
-  claim every i in 1..result.size { result[i - 1].last + 1 < result[i].first }
-  claim total_minutes(result) == is_clear.count(each => each)
-
-  var periods = List<Period>()
-  for minute in 0..is_clear.size {
-    // Each clear minute so far has added one minute to the periods.
-    invariant total_minutes(periods) == is_clear[..minute].count(each => each)
-
-    if not is_clear[minute] { continue }
-
-    if periods.last() is some(latest) and latest.last + 1 == minute {
-      periods[periods.size - 1] = Period { first: latest.first, last: minute }
-    } else {
-      periods.push(Period { first: minute, last: minute })
-    }
-  }
-
-  periods
 }

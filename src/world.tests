@@ -9,8 +9,8 @@ import ./agenda { Slot, Stop }
 import ./almanac { Observer, star_slack, sun_slack }
 import ./chance { between }
 import ./drawing { Drawing, Ink, degrees_apart }
+import ./period { Period }
 import ./puzzle { Puzzle, Wish }
-import ./viewing { Period }
 
 data Spot { name: Text, drawing: Drawing, text: Text, sky: List<List<Ink>> }
 data Star { name: Text, ra: F64, dec: F64, minutes: Int?, at: Text? = none }
