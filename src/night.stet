@@ -2,6 +2,7 @@
 import time
 import zone { Zone }
 import ./angles { Direction, degree }
+import ./dial { Dial, minutes_per_day, second_of_day, time_shown }
 import ./sky { Equatorial, Place }
 
 // `depth` is how many degrees the Sun has to be below the horizon.
@@ -10,9 +11,6 @@ pub table Twilight | depth: Int {
   nautical         | 12
   astronomical     | 18
 }
-
-const minutes_per_day = 24 * 60
-const seconds_per_day = minutes_per_day * 60
 
 // The day from the Sun's noon to the next, so that no night is cut in two, whatever the clocks say.
 // `is_watched` says for each minute after `start` whether anyone is looking for stars.
@@ -88,82 +86,43 @@ pub fn Night.keep_hours(edit self, from: time.TimeOfDay?, until: time.TimeOfDay?
     }
   }
 
-  shown = List.filled_by(@is_watched.size, minute => time_shown(clocks, @moment(minute)))
-  first = from.map(clock => first_showing(shown, second_of_day(clock))) else 0
-  last = until.map(clock => last_showing(shown, second_of_day(clock))) else shown.size
+  dial = @dial(clocks)
+  first = from.map(clock => dial.first_showing_or_next(clock)) else 0
+  last = until.map(clock => dial.last_showing_or_previous(clock)) else @is_watched.size
   if first > last { fail EmptyHours {} }
 
   // `first` and `last` are the showings that the claims ask for, for every minute between them.
-  prove if from is some(clock) and @shows(clocks, clock, 0, shown.size) {
-    first < shown.size and time_shown(clocks, @moment(first)) == second_of_day(clock)
+  prove if from is some(clock) and @shows(clocks, clock, 0, @is_watched.size) {
+    first < @is_watched.size and time_shown(clocks, @moment(first)) == second_of_day(clock)
   }
 
-  prove if until is some(clock) and @shows(clocks, clock, 0, shown.size) {
-    last < shown.size and time_shown(clocks, @moment(last)) == second_of_day(clock)
+  prove if until is some(clock) and @shows(clocks, clock, 0, @is_watched.size) {
+    last < @is_watched.size and time_shown(clocks, @moment(last)) == second_of_day(clock)
   }
 
-  prove every minute in first..shown.size {
-    if from is some(clock) and @shows(clocks, clock, 0, shown.size) {
+  prove every minute in first..@is_watched.size {
+    if from is some(clock) and @shows(clocks, clock, 0, @is_watched.size) {
       @shows(clocks, clock, 0, minute + 1)
     }
   }
 
   prove every minute in 0..=last {
-    if until is some(clock) and @shows(clocks, clock, 0, shown.size) {
-      @shows(clocks, clock, minute, shown.size)
+    if until is some(clock) and @shows(clocks, clock, 0, @is_watched.size) {
+      @shows(clocks, clock, minute, @is_watched.size)
     }
   }
 
   @is_watched =
-    List.filled_by(shown.size, minute => @is_watched[minute] and first <= minute <= last)
+    List.filled_by(@is_watched.size, minute => @is_watched[minute] and first <= minute <= last)
 }
-
-type SecondOfDay = Int where 0 <= it < seconds_per_day
-
-fn second_of_day(clock: time.TimeOfDay) -> SecondOfDay { clock.ms_since_midnight() / 1000 }
-
-// Old offsets have seconds too, which the printed times leave out.
-fn time_shown(clocks: Zone, moment: Moment) -> SecondOfDay {
-  minutes = (moment.seconds() + clocks.offset_at(moment).seconds).floor_div(60)
-  60 * minutes.floor_mod(minutes_per_day)
-}
-
-// A time that the clocks never show, such as one that they skip, stands for the next that they do.
-fn first_showing(shown: [SecondOfDay], wanted: SecondOfDay) -> Int {
-  claim 0 <= result < shown.size
-  claim every minute, each in shown {
-    if each == wanted { result <= minute and shown[result] == wanted }
-  }
-
-  shown.find_min_by(each => (each - wanted).floor_mod(seconds_per_day))
-    else panic("a night has minutes")
-}
-
-// A time that the clocks never show stands for the last that they show before it.
-fn last_showing(shown: [SecondOfDay], wanted: SecondOfDay) -> Int {
-  claim 0 <= result < shown.size
-  claim every minute, each in shown {
-    if each == wanted { result >= minute and shown[result] == wanted }
-  }
-
-  from_end = shown.reversed().find_min_by(each => (wanted - each).floor_mod(seconds_per_day))
-    else panic("a night has minutes")
-  shown.size - 1 - from_end
-}
-
-// What the clocks show at each minute of a night.
-pub type Dial { shown: List<SecondOfDay> }
 
 pub fn Night.dial(self, clocks: Zone) -> Dial {
   Dial { shown: List.filled_by(@is_watched.size, minute => time_shown(clocks, @moment(minute))) }
 }
 
-// Returns none if the clocks never show this time that night.
-pub fn Dial.first_minute(self, clock: time.TimeOfDay) -> Size? { @shown.find(second_of_day(clock)) }
-
 // A set time is the first minute when the clocks show it, and is only refused if they never do.
 pub proof fn dial_finds_first_showing(night: Night, clocks: Zone, clock: time.TimeOfDay) {
-  claim if night.dial(clocks).first_minute(clock) is some(minute) {
+  claim if night.dial(clocks).first_showing_or_none(clock) is some(minute) {
     minute < night.is_watched.size
       and night.shows(clocks, clock, minute, minute + 1)
       and not night.shows(clocks, clock, 0, minute)

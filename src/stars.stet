@@ -1,10 +1,9 @@
 // Reads the list of targets, which is a CSV file with the columns name, ra and dec, and perhaps
 // minutes and at.
 import csv
-import time
 import unicode
+import ./dial { Dial, parse_clock }
 import ./mistake { Mistake }
-import ./night { Dial }
 import ./period { Minutes }
 import ./sky { Equatorial }
 
@@ -113,16 +112,9 @@ fn read_set_time(reader: csv.Reader, dial: Dial) -> Size? {
 
   clock = parse_clock(text)
     else fail Mistake { line, message: "'{text}' isn't a time on the 24-hour clock, such as 21:30" }
-  minute = dial.first_minute(clock)
+  minute = dial.first_showing_or_none(clock)
     else fail Mistake { line, message: "the clocks never show {text} that night" }
   minute
-}
-
-// Reads 21:30, 00:15 or 0:15.
-fn parse_clock(text: Str) -> time.TimeOfDay? {
-  (hour, some(minute)) = text.cut(':') else return none
-  if hour.size > 2 or minute.size != 2 { return none }
-  time.TimeOfDay.of(try hour.parse_digits(10), try minute.parse_digits(10), 0)
 }
 
 fn cell(reader: csv.Reader, column: Str) -> Text {

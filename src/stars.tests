@@ -1,4 +1,5 @@
 import random
+import time
 import tzdata
 import ./night
 import ./sky { Place }
