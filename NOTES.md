@@ -45,8 +45,6 @@ These are the ones that neither SPEC.md nor README.md gives.
 - A character of no width, such as a zero-width space or a soft hyphen, doesn't count inside a
   heading, since it would lose the column just as it would at an end.
 - A carriage return inside a quoted cell counts as running on to another line, even by itself.
-- A right ascension that's a bare number is refused, since it could be hours or degrees. So is one
-  with no unit and a mark for minutes or seconds of arc, as in `10 41′`.
 
 ### The night and its clocks
 

@@ -154,6 +154,8 @@ These could be misread, so they're refused with their line:
   `16d42m58s`. That `s` is seconds, and south is always a minus sign.
 - A number with more than two digits before any point, as in `-0049`. Write `-00:49`. The degrees of
   a right ascension may have three.
+- A right ascension that could be hours or degrees. That's a bare number, such as `10.7`, or one
+  with no unit and a mark for minutes or seconds of arc, such as `10 41′`.
 
 Spaces of any kind, zero-width ones too, don't count at the ends of a heading. Two headings that
 then match are refused. A column with any other heading, such as `time`, is ignored.
