@@ -3,7 +3,7 @@ import ./angles { Direction, degree }
 import ./mask { Mask }
 import ./period { Minutes, Period, runs }
 import ./sketch { Sketch }
-import ./viewing { clear_periods }
+import ./viewing { is_in_view }
 
 // The least height for a slot, in degrees.
 pub type Lowest = Int where 0 <= it <= 89, "has to be from 0 to 89"
@@ -97,28 +97,29 @@ pub fn of(
     window_fits(result, track, spots, lowest, at)
   }
 
+  // Each of these three has a list of periods for each spot, and narrows the one before.
   usable = spots.map(spot => usable_periods(spot.mask, track, lowest))
-  windows = usable.map(periods => periods.filter(period => period.minutes() >= minutes))
-  if_left_out: Reason = if windows.any(periods => not periods.is_empty()) {
-    :no_room
-  } else if usable.any(periods => not periods.is_empty()) {
-    :too_brief
-  } else if spots.any(spot => not clear_periods(spot.mask, track).is_empty()) {
-    :too_low
-  } else {
+  long_enough = usable.map(periods => periods.filter(period => period.minutes() >= minutes))
+  set_slot = at.map(first => Period { first, last: first + minutes - 1 })
+  windows = long_enough.map(periods => narrowed(periods, set_slot))
+
+  if_left_out: Reason = if are_empty(usable) and not is_ever_in_view(track, spots) {
     :never_in_view
+  } else if are_empty(usable) {
+    :too_low
+  } else if are_empty(long_enough) {
+    :too_brief
+  } else if set_slot is some(slot) and not is_watched_throughout(track, slot) {
+    :outside_hours
+  } else if set_slot is some(slot) and not is_in_view_throughout(track, spots, slot) {
+    :hidden_at_time
+  } else if are_empty(windows) {
+    :too_low_at_time
+  } else {
+    :no_room
   }
 
-  first = at else return Target { minutes, windows, if_left_out }
-  slot = Period { first, last: first + minutes - 1 }
-  set_windows = windows.map(periods => narrowed(periods, slot))
-  is_time_at_fault = if_left_out == :no_room and set_windows.all(periods => periods.is_empty())
-  Target {
-    minutes,
-    windows: set_windows,
-    if_left_out: if is_time_at_fault { why_unusable(track, spots, slot) } else { if_left_out },
-    has_set_time: true,
-  }
+  Target { minutes, windows, if_left_out, has_set_time: at is not none }
 }
 
 // The start of any window is a slot that the star could have.
@@ -142,22 +143,24 @@ proof fn window_fits(target: Target, track: [Direction?], spots: [Sketch], lowes
   }
 }
 
-// For a set slot that no spot can hold.
-fn why_unusable(track: [Direction?], spots: [Sketch], slot: Period) -> Reason {
-  if slot.last >= track.size { return :outside_hours }
+fn are_empty(by_spot: [List<Period>]) -> Bool { by_spot.all(periods => periods.is_empty()) }
 
-  during = track[slot.first..=slot.last]
-  if during.any(seen => seen is none) { return :outside_hours }
+fn is_ever_in_view(track: [Direction?], spots: [Sketch]) -> Bool {
+  spots.any(spot => track.any(seen => is_in_view(spot.mask, seen)))
+}
 
-  is_clear = spots.any(spot => {
-    during.all(seen => seen is some(direction) and spot.mask.view(direction) == :clear)
-  })
+fn is_watched_throughout(track: [Direction?], slot: Period) -> Bool {
+  slot.last < track.size and track[slot.first..=slot.last].all(seen => seen is not none)
+}
 
-  if is_clear { :too_low_at_time } else { :hidden_at_time }
+// Whether one spot shows the star for the whole of a slot that's within the night.
+fn is_in_view_throughout(track: [Direction?], spots: [Sketch], slot: Period) -> Bool {
+  spots.any(spot => track[slot.first..=slot.last].all(seen => is_in_view(spot.mask, seen)))
 }
 
 // A set time leaves a spot one window at most, which is the slot itself.
-fn narrowed(windows: [Period], slot: Period) -> List<Period> {
+fn narrowed(windows: [Period], set_slot: Period?) -> List<Period> {
+  slot = set_slot else return copy windows
   is_held = windows.any(window => window.first <= slot.first and slot.last <= window.last)
   if is_held { [slot] } else { [] }
 }
@@ -169,11 +172,11 @@ fn usable_periods(mask: Mask, track: [Direction?], lowest: Lowest) -> List<Perio
       and every minute in period.first..=period.last { is_usable(mask, track[minute], lowest) }
   }
 
-  runs(track.map(seen => {
-    seen is some(direction)
-      and direction.altitude >= lowest * degree
-      and mask.view(direction) == :clear
-  }))
+  runs(track.map(seen => is_high_enough(seen, lowest) and is_in_view(mask, seen)))
+}
+
+fn is_high_enough(seen: Direction?, lowest: Lowest) -> Bool {
+  seen is some(direction) and direction.altitude >= lowest * degree
 }
 
 // Whether it could have a slot on its own.

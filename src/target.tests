@@ -84,6 +84,12 @@ test "after those, a star gets the first reason that applies to its slot at its 
   expect of(track, [well(), yard()], 2, 15, at).if_left_out == reason
 }
 
+test "a hidden slot that ends on the night's last minute is within the hours" {
+  track = south([40 * degree, 40 * degree, 20 * degree, 20 * degree])
+  expect of(track, [well()], 2, 10, 2).if_left_out == :hidden_at_time
+  expect of(track, [well()], 2, 10, 3).if_left_out == :outside_hours
+}
+
 test "a set slot is hidden if two spots each show only a part of it" {
   track = south([20 * degree, 40 * degree, 40 * degree])
   expect of(track, [porch(), well()], 2, each(10, 25), 0).if_left_out == :hidden_at_time

@@ -39,5 +39,10 @@ pub fn clear_periods(mask: Mask, track: [Direction?]) -> List<Period> {
 
   claim total_minutes(result) == clear_minutes(mask, track)
 
-  runs(track.map(seen => seen is some(direction) and mask.view(direction) == :clear))
+  runs(track.map(seen => is_in_view(mask, seen)))
+}
+
+// Whether the minute is watched, and the star is in clear view then.
+pub fn is_in_view(mask: Mask, seen: Direction?) -> Bool {
+  seen is some(direction) and mask.view(direction) == :clear
 }
