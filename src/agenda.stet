@@ -10,9 +10,23 @@ pub data Stop { star: Size, spot: Size }
 
 pub data Slot { stop: Stop, period: Period }
 
-// The minutes that have to pass between a slot at one spot and a slot at another, or the same.
-pub fn Agenda.travel(self, from: Size, to: Size) -> Int {
-  if from == to { 0 } else { @move }
+// Whether the telescope has to change spots between these stops.
+pub fn is_move(from: Stop, to: Stop) -> Bool { from.spot != to.spot }
+
+// Counts the move, if any, that a stop needs after the slot before it. The first stop needs no
+// move.
+pub fn moves_between(before: Slot?, next: Stop) -> Int {
+  if before is some(slot) and is_move(slot.stop, next) { 1 } else { 0 }
+}
+
+// The minutes that have to pass between the slots of these stops.
+pub fn Agenda.travel(self, from: Stop, to: Stop) -> Int {
+  if is_move(from, to) { @move } else { 0 }
+}
+
+// The first minute when the telescope is ready for a stop, once `before` and any move are over.
+pub fn Agenda.ready_after(self, before: Slot, next: Stop) -> Int {
+  before.period.last + 1 + @travel(before.stop, next)
 }
 
 // Whether the slot is as long as its star asks, and lies in one of the star's windows at its spot.
@@ -36,7 +50,7 @@ pub fn Agenda.slot_after(self, before: Slot?, stop: Stop) -> Slot? {
       and if before is some(last) { leaves_time(last, slot, @move) }
   }
 
-  ready = before.map(slot => slot.period.last + 1 + @travel(slot.stop.spot, stop.spot)) else 0
+  ready = before.map(slot => @ready_after(slot, stop)) else 0
   first = try @targets[stop.star].earliest_start(stop.spot, ready)
   Slot { stop, period: Period { first, last: first + @targets[stop.star].minutes - 1 } }
 }

@@ -1,5 +1,5 @@
 // Finds the very best order for a few stars. The work doubles with each star that's added.
-import ./agenda { Agenda, Slot, Stop }
+import ./agenda { Agenda, Slot, Stop, moves_between }
 
 // Returns the best order for the most wanted of `stars`, which are in order of preference.
 pub fn best_stops(agenda: Agenda, stars: [Size]) -> List<Stop> {
@@ -44,9 +44,8 @@ fn first_of_equals(agenda: Agenda, stars: [Size], moves: Int, end: Int) -> List<
 
       for spot in 0..agenda.spot_count {
         slot = agenda.slot_after(slots.last(), Stop { star, spot }) else continue
-        is_move = slots.last() is some(before) and before.stop.spot != spot
-        (rest, moves_after) =
-          (set ^ (1 << index), if is_move { moves_left - 1 } else { moves_left })
+        rest = set ^ (1 << index)
+        moves_after = moves_left - moves_between(slots.last(), slot.stop)
         if moves_after >= 0 and slot.period.last < deadlines.at(moves_after, rest, spot) {
           choices.push((slot, rest, moves_after))
         }

@@ -3,7 +3,7 @@ import printf
 import time
 import unicode
 import zone { Zone }
-import ./agenda { Slot }
+import ./agenda { Slot, is_move }
 import ./angles { Direction, degree, nearest_compass_point }
 import ./mask { Mask, Obstacle }
 import ./night { Night, Track }
@@ -71,7 +71,7 @@ fn order_table(outing: Outing, slots: [Slot], move: Int) -> Text {
   var rows: List<List<Text>> = [["When", "Star", "Spot", "Look", "Height"]]
   for at, slot in slots {
     (star, spot) = (outing.stars[slot.stop.star], outing.spots[slot.stop.spot])
-    if slots.get(at - 1) is some(before) and before.stop.spot != slot.stop.spot {
+    if slots.get(at - 1) is some(before) and is_move(before.stop, slot.stop) {
       moving = Period { first: before.period.last + 1, last: before.period.last + move }
       rows.push([outing.span(moving), "(move)", spot.name])
     }

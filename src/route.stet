@@ -1,5 +1,5 @@
 // An order that more stars can be put into, without dropping any that it has.
-import ./agenda { Agenda, Slot, Stop }
+import ./agenda { Agenda, Slot, Stop, is_move, moves_between }
 
 // Each slot is as early as it can be. It could be put off until its entry in `latest_starts`, and
 // those after it would still fit.
@@ -10,9 +10,7 @@ pub fn Route.new(agenda: Agenda, stops: [Stop]) -> Route {
   slots = agenda.timed(stops) else panic("some times hold these stops")
   var latest_starts = List.filled(stops.size, 0), end = Int.max_value()
   for at, stop in reverse stops {
-    if stops.get(at + 1) is some(next) {
-      end = latest_starts[at + 1] - agenda.travel(stop.spot, next.spot)
-    }
+    if stops.get(at + 1) is some(next) { end = latest_starts[at + 1] - agenda.travel(stop, next) }
 
     latest_starts[at] = agenda.targets[stop.star].latest_start(stop.spot, end)
       else panic("its earliest start is early enough")
@@ -23,7 +21,15 @@ pub fn Route.new(agenda: Agenda, stops: [Stop]) -> Route {
 
 pub fn Route.stops(self) -> List<Stop> { @slots.map(slot => slot.stop) }
 pub fn Route.stars(self) -> List<Size> { @slots.map(slot => slot.stop.star) }
-pub fn Route.moves(self) -> Int { max(@slots.chunks_by(slot => slot.stop.spot).size - 1, 0) }
+
+pub fn Route.moves(self) -> Int {
+  var moves = 0
+  for at in 1..@slots.size {
+    if is_move(@slots[at - 1].stop, @slots[at].stop) { moves += 1 }
+  }
+
+  moves
+}
 
 // Puts the star in where it costs least, by changing only the other slots' times. Returns false if
 // it fits nowhere, at any spot.
@@ -59,7 +65,7 @@ fn Route.arranged_around(self, agenda: Agenda, stop: Stop, edit budget: Int) -> 
 }
 
 fn can_follow(agenda: Agenda, before: Slot, next: Slot) -> Bool {
-  before.period.last + agenda.travel(before.stop.spot, next.stop.spot) < next.period.first
+  agenda.ready_after(before, next.stop) <= next.period.first
 }
 
 // A stop that could go in before the slot `at`. Its cost is the moves that it adds, and then how
@@ -93,18 +99,13 @@ fn Route.free_before(self, at: Size) -> Int {
 fn Route.opening(self, agenda: Agenda, at: Size, stop: Stop) -> Opening? {
   before = @slots[..at].last()
   slot = try agenda.slot_after(before, stop)
-  moves_to = if before is some(last) { moves_between(last.stop, stop) } else { 0 }
+  moves_to = moves_between(before, stop)
   next = @slots.get(at)
     else return Opening { at, stop, cost: (moves_to, slot.period.last + 1 - @free_before(at)) }
 
-  ready = slot.period.last + 1 + agenda.travel(stop.spot, next.stop.spot)
+  ready = agenda.ready_after(slot, next.stop)
   if ready > @latest_starts[at] { return none }
 
-  moves_saved = if before is some(last) { moves_between(last.stop, next.stop) } else { 0 }
-  moves = moves_to + moves_between(stop, next.stop) - moves_saved
+  moves = moves_to + moves_between(slot, next.stop) - moves_between(before, next.stop)
   Opening { at, stop, cost: (moves, max(ready - next.period.first, 0)) }
-}
-
-fn moves_between(from: Stop, to: Stop) -> Int {
-  if from.spot == to.spot { 0 } else { 1 }
 }
