@@ -8,33 +8,34 @@ const making_way_budget = 20_000_000
 
 // Puts in each of these stars that fits, going down the list. No star in `stops` is dropped.
 pub fn add_more(agenda: Agenda, stops: [Stop], stars: [Size]) -> List<Stop> {
-  var route = Route(agenda, stops), count = 0, budget = making_way_budget
+  var route = Route(agenda, stops), count = 0, work = 0
 
   // Moves pile up as stars go in one by one, and take time that the next stars could have had.
   // Regrouping is slow, so it's done between batches that grow by half.
   while count < stars.size {
     count = min(count + max(count / 2, 4), stars.size)
     size_before = route.slots.size
-    add_missing(agenda, edit route, stars[..count], edit budget)
+    for star in missing(route, stars[..count]) {
+      if route.add(agenda, star) { continue }
+
+      // A star with a set time can't wait for a gap, so others make way for it.
+      if agenda.targets[star].has_set_time and work < making_way_budget {
+        work += route.make_way_for(agenda, star)
+      }
+    }
+
     if route.slots.size > size_before { regroup(agenda, edit route) }
   }
 
-  // This has to come last, since regrouping or making way can leave room for a star. Just adding
-  // others can't.
-  budget = 0
-  add_missing(agenda, edit route, stars, edit budget)
+  // Regrouping or making way can leave room for a star that had none, but just adding others can't.
+  // So a last pass that only adds leaves out no star that could be put in.
+  for star in missing(route, stars) { _ = route.add(agenda, star) }
   route.stops()
 }
 
-// A star with a set time can't wait for a gap, so others make way for it while there's a budget.
-fn add_missing(agenda: Agenda, edit route: Route, stars: [Size], edit budget: Int) {
+fn missing(route: Route, stars: [Size]) -> List<Size> {
   kept = Set.of(route.stars())
-  for star in stars {
-    if kept.has(star) or route.add(agenda, star) { continue }
-    if budget > 0 and agenda.targets[star].has_set_time {
-      route.make_way_for(agenda, star, edit budget)
-    }
-  }
+  stars.filter(star => not kept.has(star))
 }
 
 // A try's work grows with the square of the slots, and a polar night can have 1,440. With 100

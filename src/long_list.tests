@@ -20,6 +20,16 @@ test "the time that's saved on moves goes to a star that had no room" {
   expect sketched(order_for(Puzzle.drawn(1, stars))) == "b1@0 a1@2 c1@3"
 }
 
+// Only after regrouping could way be made for d, and that would leave room for c. So if the last
+// pass made way, c would have had its turn already, and be left out though it could be put in.
+test "no star is left out that could be put in, even where making way leaves room" {
+  puzzle = Puzzle.drawn(1, ["1 .x.x. ..x..", "2 ..... xx.xx", "1 ..... .x...", "1@0 ..... x...."])
+  slots = order_for(puzzle)
+  for star in 0..puzzle.wishes.size {
+    expect slots.any(slot => slot.stop.star == star) or puzzle.insertions(slots, star).is_empty()
+  }
+}
+
 test "moves are nearly as few as the best order of the same stars has" {
   var rng = random.new(1), moves = 0, fewest = 0
   for _ in 0..100 {

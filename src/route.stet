@@ -42,22 +42,24 @@ pub fn Route.add(edit self, agenda: Agenda, star: Size) -> Bool {
 }
 
 // Puts in a star that has a set time, by giving the stars that are in its way other places in the
-// order. Changes nothing if one of them would be left without a place. The slots that it looks at
-// are taken off `budget`.
-pub fn Route.make_way_for(edit self, agenda: Agenda, star: Size, edit budget: Int) {
+// order. Changes nothing if one of them would be left without a place. Either way, it returns the
+// work that this took, as a count of the slots that it looked at.
+pub fn Route.make_way_for(edit self, agenda: Agenda, star: Size) -> Int {
+  var work = 0
   spots: List<Size> = List.filled_by(agenda.spot_count, spot => spot)
-  routes = spots.filter_map(spot => @arranged_around(agenda, Stop { star, spot }, edit budget))
+  routes = spots.filter_map(spot => @arranged_around(agenda, Stop { star, spot }, edit work))
   if routes.min_by(route => route.moves()) is some(best) { self = best }
+  work
 }
 
-fn Route.arranged_around(self, agenda: Agenda, stop: Stop, edit budget: Int) -> Route? {
+fn Route.arranged_around(self, agenda: Agenda, stop: Stop, edit work: Int) -> Route? {
   slot = try agenda.slot_after(none, stop)
   first = @slots.partition_point(other => can_follow(agenda, other, slot))
   end = @slots.partition_point(other => not can_follow(agenda, slot, other))
   stops = @stops()
   var route = Route(agenda, stops[..first] + [stop] + stops[end..])
   for displaced in stops[first..end] {
-    budget -= stops.size
+    work += stops.size
     if not route.add(agenda, displaced.star) { return none }
   }
 

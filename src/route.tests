@@ -43,10 +43,10 @@ test "a star is put in whenever it could be, with as few moves as it could" (see
 // The last star has a set time, and the others are in the order before it.
 fn with_way_made(move: Int, stars: [Str]) -> Text {
   agenda = Puzzle.drawn(move, stars).agenda()
-  var route = Route(agenda, []), budget = 0
+  var route = Route(agenda, [])
   for star in 0..stars.size - 1 { expect route.add(agenda, star) }
   expect not route.add(agenda, stars.size - 1)
-  route.make_way_for(agenda, stars.size - 1, edit budget)
+  _ = route.make_way_for(agenda, stars.size - 1)
   sketched(route.slots)
 }
 
@@ -67,8 +67,15 @@ test "way is made at the spot that needs the fewest moves" {
     == "a1@0 d1@3 b1@6 c1@7"
 }
 
+test "making way reports its work, even if the star doesn't get in" {
+  agenda = Puzzle.drawn(1, ["1@0 xxxx", "1@3 xxxx", "2@0 xxxx"]).agenda()
+  var route = Route(agenda, [Stop { star: 0, spot: 0 }, Stop { star: 1, spot: 0 }])
+  expect route.make_way_for(agenda, 2) == 2
+  expect route.stars() == [0, 1]
+}
+
 test "making way drops no star, and changes nothing unless the star gets in" (seed: u64) {
-  var rng = random.new(seed), budget = 0
+  var rng = random.new(seed)
   var puzzle = Puzzle.random(edit rng, 16, 40)
   puzzle.set_times(edit rng)
   agenda = puzzle.agenda()
@@ -77,7 +84,7 @@ test "making way drops no star, and changes nothing unless the star gets in" (se
     before = route
     if route.add(agenda, star) or puzzle.wishes[star].at is none { continue }
 
-    route.make_way_for(agenda, star, edit budget)
+    _ = route.make_way_for(agenda, star)
     expect puzzle.timed(route.stops()) == route.slots
     expect route == before or route.stars().sorted() == before.stars().sorted() + [star]
   }
