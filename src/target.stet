@@ -109,12 +109,14 @@ pub fn of(
     :too_low
   } else if are_empty(long_enough) {
     :too_brief
-  } else if set_slot is some(slot) and not is_watched_throughout(track, slot) {
-    :outside_hours
-  } else if set_slot is some(slot) and not is_in_view_throughout(track, spots, slot) {
-    :hidden_at_time
-  } else if are_empty(windows) {
-    :too_low_at_time
+  } else if are_empty(windows) and set_slot is some(slot) {
+    if not is_watched_throughout(track, slot) {
+      :outside_hours
+    } else if not is_in_view_throughout(track, spots, slot) {
+      :hidden_at_time
+    } else {
+      :too_low_at_time
+    }
   } else {
     :no_room
   }
